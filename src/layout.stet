@@ -1,0 +1,109 @@
+// Where a keyboard's keys are, and what's written on them.
+
+// A position, in whatever unit the caller likes, such as pixels or millimeters.
+pub data Point { x: F64, y: F64 }
+
+pub fn Point.is_finite(self) -> Bool { @x.is_finite() and @y.is_finite() }
+
+// A rectangle that types any one of its letters. The first letter is its literal reading.
+pub data Key { letters: Text, center: Point, width: F64, height: F64 }
+
+// The edges count as part of the key.
+pub fn Key.contains(self, point: Point) -> Bool {
+  @center.x - @width * 0.5 <= point.x <= @center.x + @width * 0.5
+    and @center.y - @height * 0.5 <= point.y <= @center.y + @height * 0.5
+}
+
+pub fn Key.has_area(self) -> Bool {
+  @center.is_finite() and 0.0 < @width <= F64.max_value() and 0.0 < @height <= F64.max_value()
+}
+
+fn Key.distance_to_center(self, point: Point) -> F64 {
+  (point.x - @center.x).hypot(point.y - @center.y)
+}
+
+fn Key.distance_to_edge(self, point: Point) -> F64 {
+  across = max((point.x - @center.x).abs() - @width * 0.5, 0.0)
+  down = max((point.y - @center.y).abs() - @height * 0.5, 0.0)
+  across.hypot(down)
+}
+
+// Each number is a key's position in the list that was given.
+pub type LayoutError = no_keys | no_letters(Int) | no_area(Int)
+
+pub LayoutError is Shown {
+  fn text(self) -> Text {
+    match self {
+      :no_keys => "a layout needs at least one key"
+      :no_letters(key) => "key {key} has no letters"
+      :no_area(key) => "key {key} needs a finite center, and a finite width and height above 0"
+    }
+  }
+}
+
+// A key's number is its position in `keys`.
+pub type Layout { pub readonly keys: List<Key> }
+  claim @keys.size > 0
+  claim every key in @keys { key.has_area() and not key.letters.is_empty() }
+
+// Keys may differ in size, overlap or leave gaps, and a letter may be on several of them.
+pub fn Layout.new(take keys: List<Key>) -> Layout fails LayoutError {
+  claim succeeds
+    == (old keys.size > 0 and (old keys).all(key => key.has_area() and not key.letters.is_empty()))
+  claim if succeeds { identical(result.keys, old keys) }
+
+  if keys.is_empty() { fail :no_keys }
+  for number, key in keys {
+    if key.letters.is_empty() { fail :no_letters(number) }
+    if not key.has_area() { fail :no_area(number) }
+  }
+
+  Layout { keys }
+}
+
+// Lays out rows of equal keys, such as ["abc def", "ghi jkl"], where spaces separate the keys. Each
+// row is centered on the longest one, and the keyboard's top left corner is at (0, 0).
+pub fn Layout.of_rows(rows: [Str], key_width: F64, key_height: F64) -> Layout fails LayoutError {
+  longest = rows.map(row => row.words().count()).max() else fail :no_keys
+  var keys = List<Key>()
+  for line, row in rows {
+    labels = row.words().list()
+    indent = F64(longest - labels.size) / 2.0
+    for column, letters in labels {
+      center = Point {
+        x: (indent + F64(column) + 0.5) * key_width,
+        y: (F64(line) + 0.5) * key_height,
+      }
+
+      keys.push(Key { letters, center, width: key_width, height: key_height })
+    }
+  }
+
+  Layout.new(keys)
+}
+
+// Returns the number of the key that's under a point, or else of the one whose edge is nearest.
+// Where keys overlap, the nearest center wins, and any tie goes to the earlier key.
+pub fn Layout.key_at(self, point: Point) -> Int {
+  claim 0 <= result < @keys.size
+  claim if @keys.any(key => key.contains(point)) { @keys[result].contains(point) }
+
+  var best = 0
+  for number, key in @keys {
+    invariant 0 <= best < @keys.size
+    invariant if @keys[..number].any(seen => seen.contains(point)) { @keys[best].contains(point) }
+
+    if is_nearer(key, @keys[best], point) { best = number }
+  }
+
+  best
+}
+
+fn is_nearer(key: Key, other: Key, point: Point) -> Bool {
+  match (key.contains(point), other.contains(point)) {
+    (true, true) => key.distance_to_center(point) < other.distance_to_center(point)
+    (true, false) => true
+    (false, true) => false
+    (false, false) => key.distance_to_edge(point) < other.distance_to_edge(point)
+  }
+}
