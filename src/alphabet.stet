@@ -1,0 +1,69 @@
+// The letters that a layout can type, and how a word is spelled with them.
+
+import text_search
+import unicode
+import ./layout { Layout }
+
+// A letter's position in its alphabet. Upper and lower case are the same letter.
+pub type Letter = u32
+
+// `keys` has the numbers of the keys that type each letter.
+pub type Alphabet { letters: Map<Char, Letter>, pub readonly keys: List<List<Int>> }
+
+pub fn Alphabet.new(layout: Layout) -> Alphabet {
+  var letters = Map<Char, Letter>(), keys = List<List<Int>>()
+  for number, key in layout.keys {
+    label = normalized(key.letters)
+    for char in label.chars {
+      letter = letters.get_or_insert(char, u32(keys.size))
+      if letter == keys.size { keys.push([]) }
+      keys[letter].push_unique(number)
+    }
+  }
+
+  Alphabet { letters, keys }
+}
+
+// Returns the letters that a person types for a word, or none if it can't be typed. A character
+// that has no key is typed without its accents, or left out if it's punctuation or a space.
+pub fn Alphabet.spell(self, word: Str) -> List<Letter>? {
+  claim if result is some(spelling) { spelling.size > 0 }
+
+  var spelling = List<Letter>()
+  text = normalized(word)
+  for char in text.chars {
+    if @letters.get(char) is some(letter) {
+      spelling.push(letter)
+    } else {
+      spelling.append(try @substitute(char))
+    }
+  }
+
+  if spelling.is_empty() { none } else { spelling }
+}
+
+// Returns what's typed in place of a character that has no key.
+fn Alphabet.substitute(self, char: Char) -> List<Letter>? {
+  var spelling = List<Letter>()
+  parts = unicode.nfd("{char}")
+  for part in parts.chars {
+    if @letters.get(part) is some(letter) {
+      spelling.push(letter)
+      continue
+    }
+
+    // This covers what Unicode doesn't take apart, such as ø, ß and a curly apostrophe.
+    plain = text_search.fold("{part}")
+    for stand_in in plain.chars {
+      if @letters.get(stand_in) is some(letter) {
+        spelling.push(letter)
+      } else if unicode.is_letter(stand_in) or unicode.is_digit(stand_in) {
+        return none
+      }
+    }
+  }
+
+  spelling
+}
+
+fn normalized(text: Str) -> Text { unicode.fold_simple(unicode.nfc(text)) }
