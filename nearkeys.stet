@@ -3,8 +3,11 @@
 pub module
 
 import ./src/layout as layouts
+import ./src/vocabulary as vocabularies
 
 pub type Point = layouts.Point
 pub type Key = layouts.Key
 pub type Layout = layouts.Layout
 pub type LayoutError = layouts.LayoutError
+pub type Word = vocabularies.Word
+pub type VocabularyError = vocabularies.VocabularyError
