@@ -1,0 +1,94 @@
+// A vocabulary's spellings, as a tree with a node for each prefix.
+
+import ./alphabet { Alphabet, Letter }
+import ./costs { Cost }
+import ./vocabulary { Vocabulary, VocabularyError }
+
+pub type NodeId = index of PrefixTree.nodes
+
+// A word's position in its vocabulary. A lower rank never costs more.
+pub type Rank = u32
+
+// The positions from `start` up to but not including `end`.
+pub data Span { start: u32 = 0, end: u32 = 0 }
+
+pub data Node {
+  letter: Letter,   // The prefix's last letter. The root has none, so its value means nothing.
+  best_rank: Rank,  // The best of all the words that begin with the prefix.
+  best_cost: Cost,
+  children: Span = Span {},  // In `nodes`.
+  words: Span,               // In `ranks`, the words that are spelled as just this prefix.
+}
+
+// The nodes are in breadth-first order, so a node's children are next to each other. `ranks` lists
+// the words in the order of their spellings.
+pub type PrefixTree {
+  pub readonly nodes: List<Node>,
+  ranks: List<Rank>,
+  pub readonly word_costs: List<Cost>,
+}
+
+pub fn PrefixTree.new(vocabulary: Vocabulary, alphabet: Alphabet) -> PrefixTree
+    fails VocabularyError {
+  words = vocabulary.words
+  spellings =
+    words.map(word => alphabet.spell(word.text) else fail VocabularyError.cannot_type(word.text))
+  var ranks = List.filled_by(words.size, rank => u32(rank))
+  ranks.sort_with((a, b) => spellings[a] < spellings[b])
+  word_costs = words.map(word => costs.of_weight(word.weight, words[0].weight))
+
+  var tree = PrefixTree { nodes: [], ranks, word_costs }
+  if not words.is_empty() { tree.add_node(0, Span { end: u32(words.size) }) }
+
+  var level_start = 0
+  for depth in 0..=(spellings.map(spelling => spelling.size).max() else 0) {
+    level_end = tree.nodes.size
+    for node in level_start..level_end { tree.branch(node, depth, spellings) }
+    level_start = level_end
+  }
+
+  tree
+}
+
+// A new node holds every word that begins with its prefix, until it's branched.
+fn PrefixTree.add_node(edit self, letter: Letter, words: Span) {
+  best_rank = @ranks[words.start..words.end].min() else panic("a prefix has a word")
+  @nodes.push(Node { letter, best_rank, best_cost: @word_costs[best_rank], words })
+}
+
+// Moves a node's longer words to new children, by their next letter.
+fn PrefixTree.branch(edit self, node: Int, depth: Int, spellings: [List<Letter>]) {
+  all = @nodes[node].words
+  var run = @leading(all, rank => spellings[rank].size == depth)
+  @nodes[node].words = run
+
+  first_child = u32(@nodes.size)
+  while run.end < all.end {
+    letter = spellings[@ranks[run.end]][depth]
+    run = @leading(Span { start: run.end, end: all.end }, rank => spellings[rank][depth] == letter)
+    @add_node(letter, run)
+  }
+
+  @nodes[node].children = Span { start: first_child, end: u32(@nodes.size) }
+}
+
+// Returns the words that come before the first one that doesn't match.
+fn PrefixTree.leading(self, words: Span, matches: fn(Rank) -> Bool) -> Span {
+  Span { ..words, end: words.start + u32(@ranks[words.start..words.end].partition_point(matches)) }
+}
+
+// An empty vocabulary has no root.
+pub fn PrefixTree.root(self) -> NodeId? {
+  if @nodes.is_empty() { none } else { NodeId.at(@nodes, 0) }
+}
+
+pub fn PrefixTree.each_child(self, parent: NodeId, visit: fn(NodeId, Node)) {
+  children = @nodes[parent].children
+  for child in children.start..children.end { visit(NodeId.at(@nodes, child), @nodes[child]) }
+}
+
+// Several words may have one spelling, as "its" and "it's" usually do.
+pub fn PrefixTree.words_at(self, node: NodeId) -> [Rank] {
+  words = @nodes[node].words
+  @ranks[words.start..words.end]
+}
