@@ -9,6 +9,9 @@ pub type Cost = Int
 // The cost of being e times less likely.
 pub const unit = 1000.0
 
+// A word that's only been started has to be about 55 times as heavy to beat a finished one.
+pub const completion: Cost = 4000
+
 // The cost of a word, next to the heaviest one in its vocabulary.
 pub fn of_weight(weight: F64, heaviest: F64) -> Cost {
   // Their ratio could overflow, so the logarithms are taken first.

@@ -1,0 +1,67 @@
+// Turns a beam into ranked words.
+
+import ./beam { Hypothesis }
+import ./costs { Cost }
+import ./prefix_tree { NodeId, PrefixTree, Rank }
+
+pub data Match { cost: Cost, rank: Rank, is_completion: Bool }
+
+// Either one word, or all the words of a subtree, of which `best` is the best.
+type Lead { best: Match, subtree: NodeId? }
+
+// Returns the `count` cheapest words, each only once. A subtree is only opened when its best word
+// is next in line, so the work depends on `count`, and not on how many words have the prefix.
+pub fn best_matches(
+  beam: [Hypothesis],
+  tree: PrefixTree,
+  count: Size,
+  completes: Bool,
+) -> List<Match> {
+  claim result.size <= count
+
+  var leads = Heap<Lead>()
+  for hypothesis in beam {
+    add_words(edit leads, tree, hypothesis.node, hypothesis.cost, is_completion: false)
+    if completes {
+      add_children(edit leads, tree, hypothesis.node, hypothesis.cost + costs.completion)
+    }
+  }
+
+  var matches = List<Match>(), seen = Set<Rank>()
+  while matches.size < count and leads.pop(is_better) is some(lead) {
+    if lead.subtree is some(node) {
+      input_cost = lead.best.cost - tree.nodes[node].best_cost
+      add_words(edit leads, tree, node, input_cost, is_completion: true)
+      add_children(edit leads, tree, node, input_cost)
+    } else if seen.add(lead.best.rank) {
+      matches.push(lead.best)
+    }
+  }
+
+  matches
+}
+
+fn add_words(
+  edit leads: Heap<Lead>,
+  tree: PrefixTree,
+  node: NodeId,
+  input_cost: Cost,
+  is_completion: Bool,
+) {
+  for rank in tree.words_at(node) {
+    best = Match { cost: input_cost + tree.word_costs[rank], rank, is_completion }
+    leads.push(Lead { best, subtree: none }, is_better)
+  }
+}
+
+fn add_children(edit leads: Heap<Lead>, tree: PrefixTree, parent: NodeId, input_cost: Cost) {
+  tree.each_child(parent, (node, child) => {
+    best = Match { cost: input_cost + child.best_cost, rank: child.best_rank, is_completion: true }
+    leads.push(Lead { best, subtree: node }, is_better)
+  })
+}
+
+fn is_better(a: Lead, b: Lead) -> Bool {
+  (a.best.cost, a.best.rank, a.best.is_completion)
+    < (b.best.cost, b.best.rank, b.best.is_completion)
+}
