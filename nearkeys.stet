@@ -2,8 +2,13 @@
 
 pub module
 
+import ./src/alphabet { Alphabet }
+import ./src/beam as beams { Hypothesis }
+import ./src/costs { Cost }
 import ./src/layout as layouts
-import ./src/vocabulary as vocabularies
+import ./src/prefix_tree { PrefixTree }
+import ./src/ranking
+import ./src/vocabulary as vocabularies { Vocabulary, is_listed }
 
 pub type Point = layouts.Point
 pub type Key = layouts.Key
@@ -11,3 +16,107 @@ pub type Layout = layouts.Layout
 pub type LayoutError = layouts.LayoutError
 pub type Word = vocabularies.Word
 pub type VocabularyError = vocabularies.VocabularyError
+pub type BeamWidth = beams.Width
+
+pub data Options {
+  // How many prefixes are kept after each input. A wider beam is slower, and misses fewer words.
+  beam_width: BeamWidth = 256,
+
+  // Whether to suggest words that have only been started.
+  completes_words: Bool = true,
+}
+
+// One thing that a person did.
+pub type Input = tap(Point)
+
+pub type InputError = not_finite
+
+pub InputError is Shown {
+  fn text(self) -> Text {
+    match self {
+      :not_finite => "a point has to be finite"
+    }
+  }
+}
+
+pub data Suggestion {
+  // The word exactly as the vocabulary has it.
+  word: Text,
+
+  // A natural logarithm of likelihood, which is at most 0. Higher is better.
+  score: F64,
+
+  // Whether the word goes on past what's been typed.
+  is_completion: Bool,
+}
+
+// Each input keeps the beam that it led to, so undoing one works nothing out again.
+type Step { input: Input, literal_keys: List<Int>, beam: List<Hypothesis> }
+
+// One person's keyboard, and the word that they're typing. Copies share the vocabulary's memory.
+pub type Decoder {
+  pub readonly layout: Layout,
+  options: Options,
+  alphabet: Alphabet,
+  vocabulary: Frozen<Vocabulary>,
+  tree: Frozen<PrefixTree>,
+  steps: List<Step> = [],
+}
+  claim every step in @steps { step.beam.size <= @options.beam_width }
+
+// Fails if a word has a bad weight or can't be typed, since it could then never be suggested.
+pub fn Decoder.new(take layout: Layout, words: [Word], options: Options = Options {}) -> Decoder
+    fails VocabularyError {
+  claim if succeeds { result.knows_only(words) }
+
+  alphabet = Alphabet(layout)
+  vocabulary = Vocabulary(words)
+  tree = PrefixTree(vocabulary, alphabet)
+  Decoder { layout, options, alphabet, vocabulary: Frozen.of(vocabulary), tree: Frozen.of(tree) }
+}
+
+// Returns the words that can be typed on a layout, for a word list that may have others in it.
+pub fn typable_words(layout: Layout, words: [Word]) -> List<Word> {
+  alphabet = Alphabet(layout)
+  words.filter(word => alphabet.spell(word.text) is not none)
+}
+
+// Adds one letter, from any key near the point.
+pub fn Decoder.tap(edit self, point: Point) fails InputError {
+  claim fails == not point.is_finite()
+  claim if fails { identical(self, old self) }
+
+  if not point.is_finite() { fail :not_finite }
+  letter_costs =
+    @alphabet.keys.map(keys => keys.map(key => costs.of_touch(@layout.keys[key], point)).min())
+  beam = beams.advance(@beam(), @tree.value, letter_costs, @options.beam_width)
+  @steps.push(Step { input: :tap(point), literal_keys: [@layout.key_at(point)], beam })
+}
+
+// Returns up to `count` words, best first. Asking for more only adds to the end of the list.
+pub fn Decoder.suggestions(self, count: Size) -> List<Suggestion> {
+  claim result.size <= count
+  claim every suggestion in result { is_listed(suggestion.word, @vocabulary.words) }
+
+  step = @steps.last() else return []
+  ranking.best_matches(step.beam, @tree.value, count, @options.completes_words)
+    .map(found => Suggestion {
+      word: @vocabulary.words[found.rank].text,
+      score: F64(-found.cost) / costs.unit,
+      is_completion: found.is_completion,
+    })
+}
+
+// Returns the numbers of the keys that were touched, as they're drawn and with no guessing.
+pub fn Decoder.literal_keys(self) -> List<Int> { @steps.flat_map(step => step.literal_keys) }
+
+// Returns the first letter of each of `literal_keys`, whether or not they make a word.
+pub fn Decoder.literal(self) -> Text {
+  @literal_keys().map(key => @layout.keys[key].first_letter()).join("")
+}
+
+fn Decoder.beam(self) -> List<Hypothesis> { @steps.last()?.beam else beams.start(@tree.value) }
+
+pub spec fn Decoder.knows_only(self, words: [Word]) -> Bool {
+  every word in @vocabulary.words { is_listed(word.text, words) }
+}

@@ -1,5 +1,7 @@
 // Where a keyboard's keys are, and what's written on them.
 
+import unicode
+
 // A position, in whatever unit the caller likes, such as pixels or millimeters.
 pub data Point { x: F64, y: F64 }
 
@@ -7,6 +9,8 @@ pub fn Point.is_finite(self) -> Bool { @x.is_finite() and @y.is_finite() }
 
 // A rectangle that types any one of its letters. The first letter is its literal reading.
 pub data Key { letters: Text, center: Point, width: F64, height: F64 }
+
+pub fn Key.first_letter(self) -> Text { unicode.first_graphemes(@letters, 1) }
 
 // The edges count as part of the key.
 pub fn Key.contains(self, point: Point) -> Bool {

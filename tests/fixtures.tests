@@ -1,0 +1,33 @@
+// Keyboards and helpers that the tests share.
+
+import nearkeys { Decoder, Layout, Point, Word }
+
+pub fn qwerty() -> Layout {
+  Layout.of_rows(["q w e r t y u i o p", "a s d f g h j k l", "z x c v b n m"], 10.0, 20.0)
+}
+
+pub fn weighted(pairs: [(Str, F64)]) -> List<Word> {
+  pairs.map(((text, weight)) => Word { text, weight })
+}
+
+// Words of equal weight, separated by spaces.
+pub fn even(words: Str) -> List<Word> { words.words().map(text => Word { text, weight: 1.0 }) }
+
+pub fn key_of(layout: Layout, letter: Char) -> Int {
+  layout.keys.find_where(key => key.letters.contains("{letter}")) else panic("no such letter")
+}
+
+pub fn centers(layout: Layout, letters: Str) -> List<Point> {
+  letters.char_list().map(letter => layout.keys[key_of(layout, letter)].center)
+}
+
+// Taps each letter's key, at this distance from its center.
+pub fn tap_out(edit decoder: Decoder, letters: Str, right: F64 = 0.0, down: F64 = 0.0) {
+  for center in centers(decoder.layout, letters) {
+    decoder.tap(Point { x: center.x + right, y: center.y + down })
+  }
+}
+
+pub fn offered(decoder: Decoder, count: Size) -> List<Text> {
+  decoder.suggestions(count).map(suggestion => suggestion.word)
+}
