@@ -27,14 +27,15 @@ pub data Options {
 }
 
 // One thing that a person did.
-pub type Input = tap(Point)
+pub type Input = tap(Point) | press(Int)
 
-pub type InputError = not_finite
+pub type InputError = not_finite | no_such_key(Int)
 
 pub InputError is Shown {
   fn text(self) -> Text {
     match self {
       :not_finite => "a point has to be finite"
+      :no_such_key(key) => "the layout has no key {key}"
     }
   }
 }
@@ -91,6 +92,18 @@ pub fn Decoder.tap(edit self, point: Point) fails InputError {
     @alphabet.keys.map(keys => keys.map(key => costs.of_touch(@layout.keys[key], point)).min())
   beam = beams.advance(@beam(), @tree.value, letter_costs, @options.beam_width)
   @steps.push(Step { input: :tap(point), literal_keys: [@layout.key_at(point)], beam })
+}
+
+// Adds one letter, which is certain to be on this key, as with a remote control or a switch. `key`
+// is a position in `layout.keys`.
+pub fn Decoder.press(edit self, key: Int) fails InputError {
+  claim succeeds == (0 <= key < @layout.keys.size)
+  claim if fails { identical(self, old self) }
+
+  if not 0 <= key < @layout.keys.size { fail :no_such_key(key) }
+  letter_costs = @alphabet.keys.map(keys => if keys.has(key) { some(0) } else { none })
+  beam = beams.advance(@beam(), @tree.value, letter_costs, @options.beam_width)
+  @steps.push(Step { input: :press(key), literal_keys: [key], beam })
 }
 
 // Returns up to `count` words, best first. Asking for more only adds to the end of the list.

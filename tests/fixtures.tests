@@ -6,6 +6,10 @@ pub fn qwerty() -> Layout {
   Layout.of_rows(["q w e r t y u i o p", "a s d f g h j k l", "z x c v b n m"], 10.0, 20.0)
 }
 
+pub fn keypad() -> Layout {
+  Layout.of_rows([".,? abc def", "ghi jkl mno", "pqrs tuv wxyz"], 30.0, 20.0)
+}
+
 pub fn weighted(pairs: [(Str, F64)]) -> List<Word> {
   pairs.map(((text, weight)) => Word { text, weight })
 }
@@ -26,6 +30,10 @@ pub fn tap_out(edit decoder: Decoder, letters: Str, right: F64 = 0.0, down: F64 
   for center in centers(decoder.layout, letters) {
     decoder.tap(Point { x: center.x + right, y: center.y + down })
   }
+}
+
+pub fn press_out(edit decoder: Decoder, letters: Str) {
+  for letter in letters.chars { decoder.press(key_of(decoder.layout, letter)) }
 }
 
 pub fn offered(decoder: Decoder, count: Size) -> List<Text> {
