@@ -64,6 +64,9 @@ pub type Decoder {
   steps: List<Step> = [],
 }
   claim every step in @steps { step.beam.size <= @options.beam_width }
+  claim every pub method {
+    identical(@vocabulary, old @vocabulary) and identical(@layout, old @layout)
+  }
 
 // Fails if a word has a bad weight or can't be typed, since it could then never be suggested.
 pub fn Decoder.new(take layout: Layout, words: [Word], options: Options = Options {}) -> Decoder
@@ -105,6 +108,12 @@ pub fn Decoder.press(edit self, key: Int) fails InputError {
   beam = beams.advance(@beam(), @tree.value, letter_costs, @options.beam_width)
   @steps.push(Step { input: :press(key), literal_keys: [key], beam })
 }
+
+// Takes back the last input, and returns it. Returns none if nothing has been typed.
+pub fn Decoder.undo(edit self) -> ignorable Input? { (try @steps.pop()).input }
+
+// Abandons the word, and learns nothing from it.
+pub fn Decoder.clear(edit self) { @steps.clear() }
 
 // Returns up to `count` words, best first. Asking for more only adds to the end of the list.
 pub fn Decoder.suggestions(self, count: Size) -> List<Suggestion> {

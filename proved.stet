@@ -1,0 +1,64 @@
+// Laws that span several calls. This file is only here for its proofs, and users can't import it.
+
+import ./nearkeys { Decoder, Input, Layout, Options, Point, Suggestion, Word }
+
+fn enter(edit decoder: Decoder, input: Input) {
+  match input {
+    :tap(point) => decoder.tap(point)
+    :press(key) => decoder.press(key)
+  }
+}
+
+// Undoing an input restores the whole decoder, and so its suggestions. A refused one needs no
+// undoing.
+pub fn enter_then_undo(edit decoder: Decoder, input: Input, count: Size) {
+  claim identical(decoder, old decoder)
+  claim identical(decoder.suggestions(count), (old decoder).suggestions(count))
+
+  enter(edit decoder, input)
+  decoder.undo()
+}
+
+// A tap adds one key to the literal reading, and if it lands on any key, it's one that it landed
+// on.
+pub fn tap_is_read_literally(edit decoder: Decoder, point: Point) {
+  require point.is_finite()
+
+  spec keys = (old decoder).layout.keys
+  spec touched = (old decoder).layout.key_at(point)
+
+  claim succeeds and decoder.literal_keys() == (old decoder).literal_keys() + [touched]
+  claim if keys.any(key => key.contains(point)) {
+    decoder.literal_keys().last() is some(last) and keys[last].contains(point)
+  }
+
+  decoder.tap(point)
+}
+
+pub type Action = enter(Input) | undo | clear
+
+// Whatever a person does, they're only offered words that the caller gave.
+pub fn suggestions_after(
+  layout: Layout,
+  words: [Word],
+  options: Options,
+  actions: [Action],
+  count: Size,
+) -> List<Suggestion> {
+  claim if succeeds {
+    every suggestion in result { words.any(word => word.text == suggestion.word) }
+  }
+
+  var decoder = Decoder(layout, words, options)
+  for action in actions {
+    invariant decoder.knows_only(words)
+
+    match action {
+      :enter(input) => enter(edit decoder, input) catch _ {}
+      :undo => _ = decoder.undo()
+      :clear => decoder.clear()
+    }
+  }
+
+  decoder.suggestions(count)
+}
