@@ -2,9 +2,10 @@
 
 pub module
 
-import ./src/alphabet { Alphabet }
+import ./src/alphabet { Alphabet, Letter }
 import ./src/beam as beams { Hypothesis }
 import ./src/costs { Cost }
+import ./src/habits
 import ./src/layout as layouts
 import ./src/prefix_tree { PrefixTree }
 import ./src/ranking
@@ -16,6 +17,7 @@ pub type Layout = layouts.Layout
 pub type LayoutError = layouts.LayoutError
 pub type Word = vocabularies.Word
 pub type VocabularyError = vocabularies.VocabularyError
+pub type Offset = habits.Offset
 pub type BeamWidth = beams.Width
 
 pub data Options {
@@ -57,16 +59,19 @@ type Step { input: Input, literal_keys: List<Int>, beam: List<Hypothesis> }
 // One person's keyboard, and the word that they're typing. Copies share the vocabulary's memory.
 pub type Decoder {
   pub readonly layout: Layout,
+  pub readonly offsets: List<Offset>,  // What's been learned about each key.
   options: Options,
   alphabet: Alphabet,
   vocabulary: Frozen<Vocabulary>,
   tree: Frozen<PrefixTree>,
   steps: List<Step> = [],
 }
+  claim @offsets.size == @layout.keys.size
   claim every step in @steps { step.beam.size <= @options.beam_width }
   claim every pub method {
     identical(@vocabulary, old @vocabulary) and identical(@layout, old @layout)
   }
+  claim every pub method except [confirm] { identical(@offsets, old @offsets) }
 
 // Fails if a word has a bad weight or can't be typed, since it could then never be suggested.
 pub fn Decoder.new(take layout: Layout, words: [Word], options: Options = Options {}) -> Decoder
@@ -76,7 +81,15 @@ pub fn Decoder.new(take layout: Layout, words: [Word], options: Options = Option
   alphabet = Alphabet(layout)
   vocabulary = Vocabulary(words)
   tree = PrefixTree(vocabulary, alphabet)
-  Decoder { layout, options, alphabet, vocabulary: Frozen.of(vocabulary), tree: Frozen.of(tree) }
+  offsets = List.filled(layout.keys.size, Offset {})
+  Decoder {
+    layout,
+    offsets,
+    options,
+    alphabet,
+    vocabulary: Frozen.of(vocabulary),
+    tree: Frozen.of(tree),
+  }
 }
 
 // Returns the words that can be typed on a layout, for a word list that may have others in it.
@@ -91,8 +104,8 @@ pub fn Decoder.tap(edit self, point: Point) fails InputError {
   claim if fails { identical(self, old self) }
 
   if not point.is_finite() { fail :not_finite }
-  letter_costs =
-    @alphabet.keys.map(keys => keys.map(key => costs.of_touch(@layout.keys[key], point)).min())
+  key_costs = @learned_keys().map(key => costs.of_touch(key, point))
+  letter_costs = @alphabet.keys.map(keys => keys.map(key => key_costs[key]).min())
   beam = beams.advance(@beam(), @tree.value, letter_costs, @options.beam_width)
   @steps.push(Step { input: :tap(point), literal_keys: [@layout.key_at(point)], beam })
 }
@@ -114,6 +127,41 @@ pub fn Decoder.undo(edit self) -> ignorable Input? { (try @steps.pop()).input }
 
 // Abandons the word, and learns nothing from it.
 pub fn Decoder.clear(edit self) { @steps.clear() }
+
+// Ends the word, and learns from it. `word` is what the person chose, which may be a suggestion or
+// the literal reading, and isn't added to the vocabulary. Returns how many touches were learned
+// from. That leaves out any that were far from their key, and is 0 if the word has too few letters.
+pub fn Decoder.confirm(edit self, word: Str) -> ignorable Int {
+  claim @literal_keys().is_empty()
+
+  steps = replace(edit @steps, [])
+  spelling = @alphabet.spell(word) else return 0
+  if spelling.size < steps.size { return 0 }
+
+  var learned = 0
+  for at, step in steps {
+    :tap(point) = step.input else continue
+    if @learn(spelling[at], point) { learned += 1 }
+  }
+
+  learned
+}
+
+// A letter that's on several keys is taken to have been aimed at the nearest.
+fn Decoder.learn(edit self, letter: Letter, point: Point) -> Bool {
+  keys = @learned_keys()
+  meant = @alphabet.keys[letter].min_by(key => costs.of_touch(keys[key], point))
+    else panic("every letter has a key")
+  habits.learn(edit @offsets, @layout.keys, meant, point)
+}
+
+// Returns the keys as input is scored against them, each centered on where this person lands.
+pub fn Decoder.learned_keys(self) -> List<Key> {
+  claim result.size == @layout.keys.size
+  claim every number, key in @layout.keys { key.contains(result[number].center) }
+
+  List.filled_by(@offsets.size, number => @offsets[number].apply(@layout.keys[number]))
+}
 
 // Returns up to `count` words, best first. Asking for more only adds to the end of the list.
 pub fn Decoder.suggestions(self, count: Size) -> List<Suggestion> {

@@ -35,7 +35,7 @@ pub fn tap_is_read_literally(edit decoder: Decoder, point: Point) {
   decoder.tap(point)
 }
 
-pub type Action = enter(Input) | undo | clear
+pub type Action = enter(Input) | undo | clear | confirm(Text)
 
 // Whatever a person does, they're only offered words that the caller gave.
 pub fn suggestions_after(
@@ -57,6 +57,7 @@ pub fn suggestions_after(
       :enter(input) => enter(edit decoder, input) catch _ {}
       :undo => _ = decoder.undo()
       :clear => decoder.clear()
+      :confirm(word) => _ = decoder.confirm(word)
     }
   }
 

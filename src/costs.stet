@@ -22,8 +22,7 @@ const wrong_key: Cost = 10_000
 
 // The cost of touching `point` when `key` was meant.
 pub fn of_touch(key: Key, point: Point) -> Cost {
-  across = (point.x - key.center.x) / key.width
-  down = (point.y - key.center.y) / key.height
+  (across, down) = key.miss(point)
   at_most((across * across + down * down) / (2.0 * aim_spread * aim_spread), wrong_key)
 }
 

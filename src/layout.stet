@@ -7,6 +7,8 @@ pub data Point { x: F64, y: F64 }
 
 pub fn Point.is_finite(self) -> Bool { @x.is_finite() and @y.is_finite() }
 
+pub fn Point.distance_to(self, other: Point) -> F64 { (other.x - @x).hypot(other.y - @y) }
+
 // A rectangle that types any one of its letters. The first letter is its literal reading.
 pub data Key { letters: Text, center: Point, width: F64, height: F64 }
 
@@ -22,14 +24,17 @@ pub fn Key.has_area(self) -> Bool {
   @center.is_finite() and 0.0 < @width <= F64.max_value() and 0.0 < @height <= F64.max_value()
 }
 
-fn Key.distance_to_center(self, point: Point) -> F64 {
-  (point.x - @center.x).hypot(point.y - @center.y)
+// Returns the point of the key that's nearest to `point`.
+pub fn Key.nearest_to(self, point: Point) -> Point {
+  Point {
+    x: point.x.clamp(@center.x - @width * 0.5, @center.x + @width * 0.5),
+    y: point.y.clamp(@center.y - @height * 0.5, @center.y + @height * 0.5),
+  }
 }
 
-fn Key.distance_to_edge(self, point: Point) -> F64 {
-  across = max((point.x - @center.x).abs() - @width * 0.5, 0.0)
-  down = max((point.y - @center.y).abs() - @height * 0.5, 0.0)
-  across.hypot(down)
+// Returns how far a point is from the center, in widths and in heights of the key.
+pub fn Key.miss(self, point: Point) -> (F64, F64) {
+  ((point.x - @center.x) / @width, (point.y - @center.y) / @height)
 }
 
 // Each number is a key's position in the list that was given.
@@ -105,9 +110,10 @@ pub fn Layout.key_at(self, point: Point) -> Int {
 
 fn is_nearer(key: Key, other: Key, point: Point) -> Bool {
   match (key.contains(point), other.contains(point)) {
-    (true, true) => key.distance_to_center(point) < other.distance_to_center(point)
+    (true, true) => point.distance_to(key.center) < point.distance_to(other.center)
     (true, false) => true
     (false, true) => false
-    (false, false) => key.distance_to_edge(point) < other.distance_to_edge(point)
+    (false, false) =>
+      point.distance_to(key.nearest_to(point)) < point.distance_to(other.nearest_to(point))
   }
 }

@@ -1,0 +1,61 @@
+// Learns where on each key a person tends to land.
+
+import json { Json }
+import ./layout { Key, Point }
+
+// The furthest that a center moves along each axis. It's under half of the square root of a half,
+// so that even a key that's drawn round keeps its center.
+const max_offset = 0.35
+
+// How much of a miss is learned at once. A habit takes a few dozen taps, and an old one fades.
+const learning_rate = 0.06
+
+// Most of a habit comes from how the device is held, so every other key moves by this share too.
+const shared_part = 0.25
+
+// A touch that's more than a key from where it was expected is a slip, and not a habit.
+const max_miss = 1.0
+
+// How far a key's center has moved, as shares of its width and height, so it survives a resize.
+pub data Offset { x: F64 = 0.0, y: F64 = 0.0 }
+  where -max_offset <= x <= max_offset and -max_offset <= y <= max_offset
+
+pub Offset is Json
+
+fn Offset.moved(self, across: F64, down: F64) -> Offset {
+  Offset {
+    x: (@x + across).clamp(-max_offset, max_offset),
+    y: (@y + down).clamp(-max_offset, max_offset),
+  }
+}
+
+// Returns the key, centered on where the person tends to land.
+pub fn Offset.apply(self, key: Key) -> Key {
+  require key.has_area()
+
+  claim key.contains(result.center)
+
+  Key {
+    ..key,
+    center: key.nearest_to(Point {
+      x: key.center.x + @x * key.width,
+      y: key.center.y + @y * key.height,
+    }),
+  }
+}
+
+// Learns that a touch at `point` was meant for key number `meant`. Returns false if it was a slip.
+pub fn learn(edit offsets: [Offset], keys: [Key], meant: Int, point: Point) -> Bool {
+  before = offsets[meant]
+  (across, down) = before.apply(keys[meant]).miss(point)
+  if across.hypot(down) > max_miss { return false }
+  after = before.moved(across * learning_rate, down * learning_rate)
+
+  // The others follow what this key really moved, so one that's at its limit doesn't drag them on.
+  for edit offset in offsets {
+    offset = offset.moved((after.x - before.x) * shared_part, (after.y - before.y) * shared_part)
+  }
+
+  offsets[meant] = after
+  true
+}

@@ -1,0 +1,97 @@
+import nearkeys { Decoder, Layout, Offset, Point }
+import ./fixtures { even, key_of, offered, press_out, qwerty, tap_out }
+
+fn practice(edit decoder: Decoder, word: Str, right: F64, down: F64) {
+  for _ in 0..100 {
+    tap_out(edit decoder, word, right, down)
+    decoder.confirm(word)
+  }
+}
+
+fn offset_of(decoder: Decoder, letter: Char) -> Offset {
+  decoder.offsets[key_of(decoder.layout, letter)]
+}
+
+fn has_learned(decoder: Decoder) -> Bool { decoder.offsets.any(offset => offset != Offset {}) }
+
+test "a habit is learned, and keys that weren't used follow it" {
+  var decoder = Decoder(qwerty(), even("the"))
+  practice(edit decoder, "thequickbrownfox", 2.0, -6.0)
+  used = offset_of(decoder, 't')
+  expect (used.x - 0.2).abs() < 0.01 and (used.y + 0.3).abs() < 0.01
+  unused = offset_of(decoder, 'z')
+  expect 0.1 < unused.x < 0.2 and -0.3 < unused.y < -0.15
+}
+
+test "each key can have a habit of its own, and a habit can change" {
+  var decoder = Decoder(qwerty(), even("a"))
+  practice(edit decoder, "al", 3.0, 0.0)
+  for _ in 0..150 {
+    tap_out(edit decoder, "a", right: -2.0)
+    tap_out(edit decoder, "l", right: 2.0)
+    expect decoder.confirm("al") == 2
+  }
+
+  expect (offset_of(decoder, 'a').x + 0.2).abs() < 0.01
+  expect (offset_of(decoder, 'l').x - 0.2).abs() < 0.01
+}
+
+test "learning changes the suggestions, but not the literal reading" {
+  var decoder = Decoder(qwerty(), even("sit dot"))
+  tap_out(edit decoder, "sit", right: 7.0)
+  expect offered(decoder, 1) == ["dot"] and decoder.literal() == "doy"
+  decoder.clear()
+
+  practice(edit decoder, "thequickbrownfoxes", 7.0, 0.0)
+  tap_out(edit decoder, "sit", right: 7.0)
+  expect offered(decoder, 1) == ["sit"] and decoder.literal() == "doy"
+}
+
+test "always missing a key leaves its center inside it, even if it's drawn round" {
+  var decoder = Decoder(qwerty(), even("g"))
+  practice(edit decoder, "g", each(-7.0, 7.0), each(-14.0, 14.0))
+  center = decoder.learned_keys()[key_of(decoder.layout, 'g')].center
+  expect 0.9 < ((center.x - 50.0) / 5.0).hypot((center.y - 30.0) / 10.0) < 1.0
+
+  // The other keys stopped moving when this one did.
+  expect offset_of(decoder, 'h').x.abs() < 0.1
+}
+
+test "a completion teaches only the letters that were tapped" {
+  var decoder = Decoder(qwerty(), even("Don't"))
+  tap_out(edit decoder, "do", right: 1.0)
+  expect decoder.confirm("Don't") == 2
+  expect has_learned(decoder) and decoder.literal() == "" and decoder.undo() is none
+}
+
+test "nothing is learned from a word that doesn't fit the taps" {
+  var decoder = Decoder(qwerty(), even("was"))
+  tap_out(edit decoder, "was", right: 1.0)
+  expect decoder.confirm(each("", "wa", "pop", "да")) == 0
+  expect not has_learned(decoder) and decoder.literal() == ""
+}
+
+test "nothing is learned from presses, or from taps that were undone or cleared" {
+  var decoder = Decoder(qwerty(), even("a"))
+  tap_out(edit decoder, "a", right: 1.0)
+  decoder.clear()
+  tap_out(edit decoder, "a", right: 1.0)
+  decoder.undo()
+  press_out(edit decoder, "a")
+  expect decoder.confirm("a") == 0
+  expect not has_learned(decoder)
+}
+
+test "confirming the literal reading doesn't add it to the vocabulary" {
+  var decoder = Decoder(qwerty(), even("cat"))
+  practice(edit decoder, "xat", 0.0, 0.0)
+  tap_out(edit decoder, "xat")
+  expect offered(decoder, 9) == ["cat"]
+}
+
+test "of a letter's two keys, the one that was tapped learns most" {
+  var decoder = Decoder(Layout.of_rows(["a b c a"], 1.0, 1.0), even("a"))
+  decoder.tap(Point { x: 3.9, y: 0.5 })
+  expect decoder.confirm("a") == 1
+  expect decoder.offsets[3].x > decoder.offsets[0].x
+}
