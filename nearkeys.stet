@@ -42,6 +42,12 @@ pub InputError is Shown {
   }
 }
 
+pub data WrongKeyCount { offsets: Int, keys: Int }
+
+pub WrongKeyCount is Shown {
+  fn text(self) -> Text { "there are {@offsets} offsets for {@keys} keys" }
+}
+
 pub data Suggestion {
   // The word exactly as the vocabulary has it.
   word: Text,
@@ -71,7 +77,7 @@ pub type Decoder {
   claim every pub method {
     identical(@vocabulary, old @vocabulary) and identical(@layout, old @layout)
   }
-  claim every pub method except [confirm] { identical(@offsets, old @offsets) }
+  claim every pub method except [confirm, restore_offsets] { identical(@offsets, old @offsets) }
 
 // Fails if a word has a bad weight or can't be typed, since it could then never be suggested.
 pub fn Decoder.new(take layout: Layout, words: [Word], options: Options = Options {}) -> Decoder
@@ -153,6 +159,19 @@ fn Decoder.learn(edit self, letter: Letter, point: Point) -> Bool {
   meant = @alphabet.keys[letter].min_by(key => costs.of_touch(keys[key], point))
     else panic("every letter has a key")
   habits.learn(edit @offsets, @layout.keys, meant, point)
+}
+
+// Replaces what's been learned with the `offsets` of an earlier decoder that had the same keys in
+// the same order, at any size. Inputs that have already been entered keep their scores.
+pub fn Decoder.restore_offsets(edit self, offsets: [Offset]) fails WrongKeyCount {
+  claim succeeds == (offsets.size == @layout.keys.size)
+  claim if succeeds { identical(@offsets[..], offsets) } else { identical(self, old self) }
+
+  if offsets.size != @layout.keys.size {
+    fail WrongKeyCount { offsets: offsets.size, keys: @layout.keys.size }
+  }
+
+  @offsets = offsets
 }
 
 // Returns the keys as input is scored against them, each centered on where this person lands.

@@ -1,6 +1,6 @@
 // Laws that span several calls. This file is only here for its proofs, and users can't import it.
 
-import ./nearkeys { Decoder, Input, Layout, Options, Point, Suggestion, Word }
+import ./nearkeys { Decoder, Input, Layout, Offset, Options, Point, Suggestion, Word }
 
 fn enter(edit decoder: Decoder, input: Input) {
   match input {
@@ -35,7 +35,7 @@ pub fn tap_is_read_literally(edit decoder: Decoder, point: Point) {
   decoder.tap(point)
 }
 
-pub type Action = enter(Input) | undo | clear | confirm(Text)
+pub type Action = enter(Input) | undo | clear | confirm(Text) | restore(List<Offset>)
 
 // Whatever a person does, they're only offered words that the caller gave.
 pub fn suggestions_after(
@@ -58,6 +58,7 @@ pub fn suggestions_after(
       :undo => _ = decoder.undo()
       :clear => decoder.clear()
       :confirm(word) => _ = decoder.confirm(word)
+      :restore(offsets) => decoder.restore_offsets(offsets) catch _ {}
     }
   }
 

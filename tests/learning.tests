@@ -1,4 +1,5 @@
-import nearkeys { Decoder, Layout, Offset, Point }
+import json
+import nearkeys { Decoder, Layout, Offset, Point, WrongKeyCount }
 import ./fixtures { even, key_of, offered, press_out, qwerty, tap_out }
 
 fn practice(edit decoder: Decoder, word: Str, right: F64, down: F64) {
@@ -94,4 +95,28 @@ test "of a letter's two keys, the one that was tapped learns most" {
   decoder.tap(Point { x: 3.9, y: 0.5 })
   expect decoder.confirm("a") == 1
   expect decoder.offsets[3].x > decoder.offsets[0].x
+}
+
+test "offsets can be saved as JSON, and restored on a keyboard of another size" {
+  var small = Decoder(Layout.of_rows(["a b"], 1.0, 1.0), even("ab"))
+  practice(edit small, "ab", 0.25, 0.0)
+  saved = json.encode(small.offsets)
+
+  var large = Decoder(Layout.of_rows(["a b"], 100.0, 100.0), even("ab"))
+  large.restore_offsets(json.decode<List<Offset>>(saved))
+  expect large.offsets == small.offsets
+  expect (large.learned_keys()[0].center.x - 75.0).abs() < 0.1
+}
+
+test "offsets that are out of range or for another layout are refused" {
+  expect json.try_decode<List<Offset>>(`[{"x":0.6,"y":0}]`) is none
+  var decoder = Decoder(qwerty(), even("a"))
+  expect decoder.restore_offsets([Offset {}]) fails WrongKeyCount { offsets: 1, keys: 26 }
+}
+
+test "a copy of a decoder learns by itself" {
+  original = Decoder(qwerty(), even("a"))
+  var other = copy original
+  practice(edit other, "a", 1.0, 0.0)
+  expect has_learned(other) and not has_learned(original)
 }
