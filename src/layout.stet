@@ -9,6 +9,11 @@ pub fn Point.is_finite(self) -> Bool { @x.is_finite() and @y.is_finite() }
 
 pub fn Point.distance_to(self, other: Point) -> F64 { (other.x - @x).hypot(other.y - @y) }
 
+// Returns the point that's this share of the way to `other`.
+pub fn Point.toward(self, other: Point, share: F64) -> Point {
+  Point { x: @x * (1.0 - share) + other.x * share, y: @y * (1.0 - share) + other.y * share }
+}
+
 // A rectangle that types any one of its letters. The first letter is its literal reading.
 pub data Key { letters: Text, center: Point, width: F64, height: F64 }
 

@@ -1,0 +1,52 @@
+// A swipe's path, redrawn in short steps so that it doesn't depend on the device's sampling rate.
+
+import ./layout { Layout, Point }
+
+// The longest step, in keys.
+const step_length = 0.25
+
+// A swipe that would take more steps, and so crosses over 100 keys, gets longer ones instead.
+const most_steps = 400.0
+
+// The size of a layout's typical key. Distances along a swipe are measured in these.
+pub data Scale { width: F64, height: F64 }
+
+pub fn Scale.new(layout: Layout) -> Scale {
+  middle = layout.keys.size / 2
+  Scale {
+    width: layout.keys.map(key => key.width).sorted_by(it => it)[middle],
+    height: layout.keys.map(key => key.height).sorted_by(it => it)[middle],
+  }
+}
+
+pub fn Scale.in_keys(self, point: Point) -> Point {
+  Point { x: point.x / @width, y: point.y / @height }
+}
+
+fn Scale.distance(self, a: Point, b: Point) -> F64 { @in_keys(a).distance_to(@in_keys(b)) }
+
+// Returns points along the same path, with the same ends, or none if its length overflows.
+pub fn resample(path: [Point], scale: Scale) -> List<Point>? {
+  require path.size > 0
+
+  var length = 0.0
+  for at in 1..path.size { length += scale.distance(path[at - 1], path[at]) }
+  if not length < F64.max_value() / 2.0 { return none }
+  step = max(step_length, length / most_steps)
+
+  var samples: List<Point> = [path[0]]
+  for at, end in path {
+    start = samples[samples.size - 1]
+    if start == end { continue }
+
+    // A finger that trembles in one place isn't going anywhere.
+    distance = scale.distance(start, end)
+    if distance < step and at < path.size - 1 { continue }
+
+    pieces = (distance / step).ceil().to_int() else panic("no part is longer than the path")
+    for piece in 1..pieces { samples.push(start.toward(end, F64(piece) / F64(pieces))) }
+    samples.push(end)
+  }
+
+  samples
+}
