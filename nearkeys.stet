@@ -9,6 +9,8 @@ import ./src/habits
 import ./src/layout as layouts
 import ./src/prefix_tree { PrefixTree }
 import ./src/ranking
+import ./src/stroke { Scale }
+import ./src/swipe { Swipe }
 import ./src/vocabulary as vocabularies { Vocabulary, is_listed }
 
 pub type Point = layouts.Point
@@ -29,15 +31,17 @@ pub data Options {
 }
 
 // One thing that a person did.
-pub type Input = tap(Point) | press(Int)
+pub type Input = tap(Point) | press(Int) | swipe(List<Point>)
 
-pub type InputError = not_finite | no_such_key(Int)
+pub type InputError = not_finite | no_such_key(Int) | empty_swipe | swipe_too_long
 
 pub InputError is Shown {
   fn text(self) -> Text {
     match self {
       :not_finite => "a point has to be finite"
       :no_such_key(key) => "the layout has no key {key}"
+      :empty_swipe => "a swipe needs at least one point"
+      :swipe_too_long => "the swipe's length, in keys, is too large for a float"
     }
   }
 }
@@ -128,6 +132,23 @@ pub fn Decoder.press(edit self, key: Int) fails InputError {
   @steps.push(Step { input: :press(key), literal_keys: [key], beam })
 }
 
+// Adds one or more letters, whose keys the path passes in order. `path` runs from where the finger
+// came down to where it was lifted, at any sampling rate.
+pub fn Decoder.swipe(edit self, path: [Point]) fails InputError {
+  claim if fails { identical(self, old self) }
+
+  if path.is_empty() { fail :empty_swipe }
+  if not path.all(point => point.is_finite()) { fail :not_finite }
+  scale = Scale(@layout)
+  samples = stroke.resample(path, scale) else fail :swipe_too_long
+
+  var scorer = Swipe(samples, @learned_keys(), scale)
+  beam = scorer.advance(@beam(), @tree.value, @alphabet, @options.beam_width)
+  var literal_keys = samples.map(sample => @layout.key_at(sample))
+  literal_keys.dedup()
+  @steps.push(Step { input: :swipe(path), literal_keys, beam })
+}
+
 // Takes back the last input, and returns it. Returns none if nothing has been typed.
 pub fn Decoder.undo(edit self) -> ignorable Input? { (try @steps.pop()).input }
 
@@ -146,8 +167,15 @@ pub fn Decoder.confirm(edit self, word: Str) -> ignorable Int {
 
   var learned = 0
   for at, step in steps {
-    :tap(point) = step.input else continue
-    if @learn(spelling[at], point) { learned += 1 }
+    match step.input {
+      :tap(point) => learned += Int(@learn(spelling[at], point))
+      :press(_) => {}
+      :swipe(path) => {
+        // Only its start is sure to belong to a given letter, and nothing after it is.
+        learned += Int(@learn(spelling[at], path[0]))
+        break
+      }
+    }
   }
 
   learned
@@ -188,12 +216,14 @@ pub fn Decoder.suggestions(self, count: Size) -> List<Suggestion> {
   claim every suggestion in result { is_listed(suggestion.word, @vocabulary.words) }
 
   step = @steps.last() else return []
-  ranking.best_matches(step.beam, @tree.value, count, @options.completes_words)
-    .map(found => Suggestion {
-      word: @vocabulary.words[found.rank].text,
-      score: F64(-found.cost) / costs.unit,
-      is_completion: found.is_completion,
-    })
+
+  // A finger that's lifted has reached the end of its word.
+  completes = @options.completes_words and step.input is not :swipe(_)
+  ranking.best_matches(step.beam, @tree.value, count, completes).map(found => Suggestion {
+    word: @vocabulary.words[found.rank].text,
+    score: F64(-found.cost) / costs.unit,
+    is_completion: found.is_completion,
+  })
 }
 
 // Returns the numbers of the keys that were touched, as they're drawn and with no guessing.

@@ -6,6 +6,7 @@ fn enter(edit decoder: Decoder, input: Input) {
   match input {
     :tap(point) => decoder.tap(point)
     :press(key) => decoder.press(key)
+    :swipe(path) => decoder.swipe(path)
   }
 }
 

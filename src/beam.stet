@@ -37,7 +37,7 @@ pub fn advance(
 
 // Keeps the hypotheses that lead to the cheapest words. The one that fits the input best is always
 // among them, or else common words could crowd out a rare one that's being typed perfectly.
-fn pruned(candidates: [Hypothesis], tree: PrefixTree, width: Width) -> List<Hypothesis> {
+pub fn pruned(candidates: [Hypothesis], tree: PrefixTree, width: Width) -> List<Hypothesis> {
   claim result.size <= width
 
   closest = candidates.min_by(it => (it.cost, tree.nodes[it.node].best_rank)) else return []

@@ -4,6 +4,7 @@
 // add up where probabilities would multiply. They're integers so that a total doesn't depend on the
 // order of its terms, and ties are exact.
 
+import vectors { vec2 }
 import ./layout { Key, Point }
 
 pub type Cost = Int
@@ -24,6 +25,30 @@ const wrong_key: Cost = 10_000
 pub fn of_touch(key: Key, point: Point) -> Cost {
   (across, down) = key.miss(point)
   at_most((across * across + down * down) / (2.0 * aim_spread * aim_spread), wrong_key)
+}
+
+// The standard deviation of a swipe's distance from the straight line between two keys, in keys.
+const path_spread = 0.7
+
+// What it costs, as a natural logarithm, to travel one key at right angles to that line.
+const detour = 1.0
+
+// What a step that hasn't been matched yet is expected to cost.
+pub const usual_step: Cost = 100
+
+const worst_step: Cost = 10_000
+
+// The cost of a swipe's step from `start` to `end`, on the way from one key's center to another's.
+// All four are measured in keys.
+pub fn of_step(start: Point, end: Point, origin: Point, target: Point) -> Cost {
+  step = vec2(end.x - start.x, end.y - start.y)
+  leg = vec2(target.x - origin.x, target.y - origin.y)
+  heading = leg.normalize_or_zero()
+  position = vec2(end.x - origin.x, end.y - origin.y)
+  progress = max(0.0, min(position.dot(heading), leg.length()))
+  stray = (position - heading.scale(progress)).length_squared() / (2.0 * path_spread * path_spread)
+  wasted = max(step.length() - step.dot(heading), 0.0)
+  at_most(step.length() * stray + detour * wasted, worst_step)
 }
 
 // The cost of a word, next to the heaviest one in its vocabulary.
