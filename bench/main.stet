@@ -1,0 +1,61 @@
+// Prints accuracy and speed for a simulated typist. It takes a file whose lines each have a word in
+// a to z, a space and a weight. Without one, it makes up 200,000 words.
+
+import io
+import nearkeys { Decoder, Layout, Point, Word }
+import random
+import ./trials { Tally }
+import ./typist { Typist, keys_for }
+
+const trial_words = 1000
+
+data BadLine { number: Int }
+
+fn read_words(file: Path) -> List<Word> {
+  var words = List<Word>()
+  contents = io.read_text(file)
+  for index, line in contents.lines() {
+    (text, rest) = line.cut(' ')
+    words.push(Word { text, weight: rest?.to_float() else fail BadLine { number: index + 1 } })
+  }
+
+  words
+}
+
+fn report<E>(name: Str, trial: fn() -> Tally fails E) fails E {
+  start = Clock.monotonic()
+  tally = trial()
+  time = (Clock.monotonic() - start) / trial_words
+  counts = "first {tally.first}, in the top three {tally.in_top_three}, literal {tally.literal}"
+  Console.print("{name.pad_end(20)} {counts}, {time} a word")
+}
+
+fn main() {
+  words = if Env.args() is [file] { read_words("{file}") } else { trials.invented_words(200_000) }
+  layout = trials.qwerty()
+  start = Clock.monotonic()
+  fresh = Decoder(layout, words)
+  Console.print("Loaded {words.size} words in {Clock.monotonic() - start}. Of {trial_words} typed:")
+
+  texts = trials.prose(words, trial_words)
+  var steady = Typist { rng: random.new(3), spread: 0.35 }
+  var skewed = Typist { ..steady, habit: Point { x: 0.35, y: 0.35 } }
+  report("taps", () => trials.run(fresh, texts, learns: false, (edit decoder, text) => {
+    for point in steady.taps(layout, text) { decoder.tap(point) }
+  }))
+
+  for (name, learns) in [("a habit, ignored", false), ("a habit, learned", true)] {
+    report(name, () => trials.run(fresh, texts, learns, (edit decoder, text) => {
+      for point in skewed.taps(layout, text) { decoder.tap(point) }
+    }))
+  }
+
+  report("swipes", () => trials.run(fresh, texts, learns: false, (edit decoder, text) => {
+    decoder.swipe(steady.swipe(layout, text))
+  }))
+
+  phone = Decoder(Layout.of_rows(["abc def", "ghi jkl mno", "pqrs tuv wxyz"], 1.0, 1.0), words)
+  report("presses", () => trials.run(phone, texts, learns: false, (edit decoder, text) => {
+    for key in keys_for(phone.layout, text) { decoder.press(key) }
+  }))
+}

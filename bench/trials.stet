@@ -1,0 +1,59 @@
+// Measures how often a decoder finds the word that was meant.
+
+import nearkeys { Decoder, Layout, Word }
+import random
+
+pub fn qwerty() -> Layout {
+  Layout.of_rows(["q w e r t y u i o p", "a s d f g h j k l", "z x c v b n m"], 32.0, 48.0)
+}
+
+// Makes up words of alternating consonants and vowels, whose weights follow Zipf's law.
+pub fn invented_words(count: Size) -> List<Word> {
+  groups = ["tnshrdlcmwfgypbvkttnnssrr", "aeioueea"]
+  var rng = random.new(1), texts = Set<Text>()
+  while texts.size < count {
+    var text = ""
+    first = rng.below(2)
+    for at in first..first + rng.between(2, 10) {
+      letters = groups[at % 2]
+      text.push_char(Char(letters[rng.below(letters.size)]))
+    }
+
+    texts.add(text)
+  }
+
+  ranked = texts.keys()
+  List.filled_by(count, rank => Word { text: ranked[rank], weight: 1.0 / F64(rank + 1) })
+}
+
+// Draws words as often as their weights say.
+pub fn prose(words: [Word], count: Size) -> List<Text> {
+  weights = words.map(word => word.weight)
+  var rng = random.new(2)
+  List.filled_by(
+    count,
+    _ => copy words[rng.weighted(weights) else panic("there are no words")].text,
+  )
+}
+
+pub data Tally { first: Int = 0, in_top_three: Int = 0, literal: Int = 0 }
+
+// Enters each word, looks for it, and then confirms it if `learns` is true.
+pub fn run<E>(
+  take decoder: Decoder,
+  texts: [Text],
+  learns: Bool,
+  enter: fn(edit Decoder, Str) fails E,
+) -> Tally fails E {
+  var tally = Tally {}
+  for text in texts {
+    enter(edit decoder, text)
+    place = decoder.suggestions(3).find_where(suggestion => suggestion.word == text)
+    tally.first += Int(place == 0)
+    tally.in_top_three += Int(place is not none)
+    tally.literal += Int(decoder.literal() == text)
+    if learns { decoder.confirm(text) } else { decoder.clear() }
+  }
+
+  tally
+}
