@@ -31,10 +31,11 @@ pub fn of_touch(key: Key, point: Point) -> Cost {
 const path_spread = 0.7
 
 // What it costs, as a natural logarithm, to travel one key at right angles to that line.
-const detour = 1.0
+const detour = 3.0
 
-// What a step that hasn't been matched yet is expected to cost.
-pub const usual_step: Cost = 100
+// What a step that hasn't been matched yet is expected to cost. If this is much too high, the beam
+// fills with prefixes that leap to the end of the path.
+pub const usual_step: Cost = 200
 
 const worst_step: Cost = 10_000
 

@@ -1,0 +1,55 @@
+// Checks accuracy on 200,000 words, where the beam has to drop most prefixes, and tries huge
+// inputs.
+
+import nearkeys { Decoder, Point }
+import random
+import /bench/trials
+import /bench/typist { Typist }
+
+data Unmet { expectation: Text }
+
+fn demand(expectation: Str, holds: Bool) {
+  if not holds { fail Unmet { expectation } }
+}
+
+fn main() {
+  words = trials.invented_words(200_000)
+  layout = trials.qwerty()
+  fresh = Decoder(layout, words)
+  texts = trials.prose(words, 500)
+
+  var steady = Typist { rng: random.new(3), spread: 0.35 }
+  taps = trials.run(fresh, texts, learns: false, (edit decoder, text) => {
+    for point in steady.taps(layout, text) { decoder.tap(point) }
+  })
+
+  demand("95% of tapped words come first: {taps}", taps.first >= 475)
+
+  swipes = trials.run(fresh, texts, learns: false, (edit decoder, text) => {
+    decoder.swipe(steady.swipe(layout, text))
+  })
+
+  demand("85% of swiped words come first: {swipes}", swipes.first >= 425)
+
+  var skewed = Typist { ..steady, habit: Point { x: 0.35, y: 0.35 } }
+  misses = [false, true].map(learns => {
+    tally = trials.run(fresh, texts, learns, (edit decoder, text) => {
+      for point in skewed.taps(layout, text) { decoder.tap(point) }
+    })
+
+    texts.size - tally.first
+  })
+
+  demand("learning removes a third of the misses: {misses}", misses[1] * 3 <= misses[0] * 2)
+
+  var decoder = copy fresh
+  decoder.swipe(steady.swipe(layout, "qmpz".repeat(30_000)))
+  demand("a scribble of a million points is decoded", decoder.suggestions(3).size == 3)
+
+  decoder.clear()
+  decoder.tap(layout.keys[0].center)
+  demand("one tap can be completed to every word", decoder.suggestions(1 << 40).size == words.size)
+
+  for _ in 1..100_000 { decoder.tap(layout.keys[0].center) }
+  demand("a held key is read literally", decoder.literal() == "q".repeat(100_000))
+}
