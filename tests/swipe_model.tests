@@ -1,0 +1,104 @@
+// Compares swipes with a model that tries every way to match every word's letters with the path.
+
+import nearkeys { Decoder, Layout, Point, Word }
+
+// Keys of 1 by 1, in two rows. a and b share a key, and b is on two.
+const keys: List<(Text, Point)> = [
+  ("ab", Point { x: 0.5, y: 0.5 }),
+  ("c", Point { x: 1.5, y: 0.5 }),
+  ("d", Point { x: 0.5, y: 1.5 }),
+  ("b", Point { x: 1.5, y: 1.5 }),
+]
+
+// Each move is a quarter of a key, so the decoder's samples are the path's own points.
+table Move | x: F64 | y: F64 {
+  left     | -1.0   | 0.0
+  right    | 1.0    | 0.0
+  up       | 0.0    | -1.0
+  down     | 0.0    | 1.0
+}
+
+type Quarters = Int where 0 <= it <= 8
+
+fn squared_distance(a: Point, b: Point) -> F64 { (a.x - b.x).powi(2) + (a.y - b.y).powi(2) }
+
+fn touch(center: Point, point: Point) -> F64 { min(squared_distance(center, point) / 0.32, 10.0) }
+
+// The cost of following `path` on the way from one center to another.
+fn travel(path: [Point], a: Point, b: Point) -> F64 {
+  (x, y) = (b.x - a.x, b.y - a.y)
+  var total = 0.0
+  for at in 1..path.size {
+    (last, point) = (path[at - 1], path[at])
+    var nearest = a, progress = 0.0
+    if a != b {
+      share = (((point.x - a.x) * x + (point.y - a.y) * y) / (x * x + y * y)).clamp(0.0, 1.0)
+      nearest = Point { x: a.x + share * x, y: a.y + share * y }
+      progress = ((point.x - last.x) * x + (point.y - last.y) * y) / x.hypot(y)
+    }
+
+    total += 0.25 * squared_distance(point, nearest) / 0.98 + 3.0 * (0.25 - progress)
+  }
+
+  total
+}
+
+fn centers_of(letter: Str) -> List<Point> {
+  keys.filter(key => key.0.contains(letter)).map(key => key.1)
+}
+
+// The cost of the rest of a word, whose last letter was matched with `center` at the path's start.
+fn rest_cost(letters: Str, path: [Point], center: Point) -> F64 {
+  if letters.is_empty() {
+    return if path.size == 1 { 0.0 } else { F64.infinity() }
+  }
+
+  var best = F64.infinity()
+  for next in centers_of(letters[..1]) {
+    if next == center {
+      best = min(best, rest_cost(letters[1..], path, center))
+      continue
+    }
+
+    for at, point in path {
+      here = travel(path[..at + 1], center, next) + touch(next, point)
+      best = min(best, here + rest_cost(letters[1..], path[at..], next))
+    }
+  }
+
+  best
+}
+
+fn word_cost(word: Str, path: [Point]) -> F64 {
+  var best = F64.infinity()
+  for first in centers_of(word[..1]) {
+    for at in 0..path.size {
+      lingering = touch(first, path[0]) + travel(path[..at + 1], first, first)
+      best = min(best, lingering + rest_cost(word[1..], path[at..], first))
+    }
+  }
+
+  best
+}
+
+test "a swipe's scores agree with the model" (x: Quarters, y: Quarters, moves: [Move?; 10]) {
+  texts = "a b c ab ad bb ca cb cd dc abc aca bcb cad cdd dba".words().list()
+  words = texts.map(text => Word { text, weight: F64(text.size) })
+  var path: List<Point> = [Point { x: F64(x) / 4.0, y: F64(y) / 4.0 }]
+  for move in moves.filter_map(it => it) {
+    last = path[path.size - 1]
+    path.push(Point { x: last.x + move.x / 4.0, y: last.y + move.y / 4.0 })
+  }
+
+  var decoder = Decoder(Layout.of_rows(["ab c", "d b"], 1.0, 1.0), words)
+  decoder.swipe(path)
+  actual = decoder.suggestions(99)
+  expect actual.map(it => it.word[..]).sorted() == texts.sorted()
+  expect actual.is_sorted_by(it => -it.score)
+  for found in actual {
+    expected = (F64(found.word.size) / 3.0).ln() - word_cost(found.word, path)
+
+    // The decoder rounds each of at most 14 terms to a thousandth.
+    expect (found.score - expected).abs() < 0.00701
+  }
+}
