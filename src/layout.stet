@@ -25,8 +25,12 @@ pub fn Key.contains(self, point: Point) -> Bool {
     and @center.y - @height * 0.5 <= point.y <= @center.y + @height * 0.5
 }
 
+// Whether the key has a size, and all of its edges are finite.
 pub fn Key.has_area(self) -> Bool {
-  @center.is_finite() and 0.0 < @width <= F64.max_value() and 0.0 < @height <= F64.max_value()
+  @width > 0.0
+    and (@center.x.abs() + @width * 0.5).is_finite()
+    and @height > 0.0
+    and (@center.y.abs() + @height * 0.5).is_finite()
 }
 
 // Returns the point of the key that's nearest to `point`.
@@ -50,7 +54,7 @@ pub LayoutError is Shown {
     match self {
       :no_keys => "a layout needs at least one key"
       :no_letters(key) => "key {key} has no letters"
-      :no_area(key) => "key {key} needs a finite center, and a finite width and height above 0"
+      :no_area(key) => "key {key} needs finite edges, and a width and height above 0"
     }
   }
 }
