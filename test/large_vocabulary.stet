@@ -33,7 +33,7 @@ fn main() {
 
   var skewed = Typist { ..steady, habit: Point { x: 0.35, y: 0.35 } }
   misses = [false, true].map(learns => {
-    tally = trials.run(fresh, texts, learns, (edit decoder, text) => {
+    tally = trials.run(copy fresh, texts, learns, (edit decoder, text) => {
       for point in skewed.taps(layout, text) { decoder.tap(point) }
     })
 
