@@ -79,7 +79,9 @@ pub type Decoder {
   claim @offsets.size == @layout.keys.size
   claim every step in @steps { step.beam.size <= @options.beam_width }
   claim every pub method {
-    identical(@vocabulary, old @vocabulary) and identical(@layout, old @layout)
+    identical(@vocabulary, old @vocabulary)
+      and identical(@layout, old @layout)
+      and @options == old @options
   }
   claim every pub method except [confirm, restore_offsets] { identical(@offsets, old @offsets) }
 
@@ -87,6 +89,9 @@ pub type Decoder {
 pub fn Decoder.new(take layout: Layout, words: [Word], options: Options = Options {}) -> Decoder
     fails VocabularyError {
   claim if succeeds { result.knows_only(words) }
+  claim if succeeds {
+    identical(result.layout, old layout) and result.options == options
+  }
 
   alphabet = Alphabet(layout)
   vocabulary = Vocabulary(words)

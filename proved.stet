@@ -36,6 +36,13 @@ pub fn tap_is_read_literally(edit decoder: Decoder, point: Point) {
   decoder.tap(point)
 }
 
+// The literal reading doesn't depend on what's been learned.
+pub fn offsets_leave_the_literal_alone(edit decoder: Decoder, offsets: [Offset]) {
+  claim decoder.literal_keys() == (old decoder).literal_keys()
+
+  decoder.restore_offsets(offsets)
+}
+
 pub type Action = enter(Input) | undo | clear | confirm(Text) | restore(List<Offset>)
 
 // Whatever a person does, they're only offered words that the caller gave.

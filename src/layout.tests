@@ -23,6 +23,13 @@ test "a key needs a place and a size" {
   expect Layout.new([square("a", F64.nan(), 1.0)]) fails :no_area(0)
 }
 
+test "a key contains its edges, and nothing past them" {
+  key = Key { letters: "a", center: Point { x: 10.0, y: 20.0 }, width: 4.0, height: 8.0 }
+  expect key.contains(Point { x: each(8.0, 12.0), y: each(16.0, 24.0) })
+  (x, y) = each((7.99, 20.0), (12.01, 20.0), (10.0, 15.99), (10.0, 24.01))
+  expect not key.contains(Point { x, y })
+}
+
 test "a point belongs to the key under it, or else to the nearest edge" {
   layout = Layout.new([square("a", 0.0, 100.0), square("b", 65.0, 10.0)])
 
