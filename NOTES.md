@@ -5,12 +5,32 @@
   as its first letter, and a swipe as the keys that it crosses.
 - Should learned offsets change the literal reading? We say no: it follows the keys as they're drawn.
 - Should confirming an unknown word add it to the vocabulary? We say no: the caller owns the vocabulary.
+- Should a missed or an extra tap be corrected? We say no: each tap or press is exactly one letter.
 
 ## Rules that must always hold
 1. I'm never offered a word that isn't in the vocabulary.
 2. I can always get exactly what I tapped, whatever the vocabulary holds and whatever has been learned.
 3. Undoing a tap gives me back exactly the suggestions that I had before it.
 4. However I type, learning never moves a key's center outside that key.
-5. The word that best fits my input and its weight comes first, and no word is offered twice.
+5. Of the words that the beam keeps, the one that best fits my input and its weight comes first, and
+   no word is offered twice.
 6. However large the vocabulary, no more hypotheses are kept for a tap than the beam allows.
 7. Input that's refused changes nothing, and only a word that I confirm teaches the keyboard.
+
+## Other rules
+- A letter is one Unicode character once accents are composed, so a key marked "ch" types c or h.
+- A word that's listed twice gets the sum of its weights. "US" and "us" are different words.
+- Equal scores go to the heavier word, and then to the text that sorts first by its bytes.
+- A started word has to be about 55 times as heavy to beat a finished one. A swipe isn't completed.
+- A tap can stand for any letter, and all misses of about two keys or more cost the same. A press
+  only stands for its own key's letters.
+- A tap that's on no key reads literally as the key with the nearest edge. Where keys overlap, the
+  nearest center wins. Ties go to the earlier key.
+- A swipe is read every quarter of a key, so its literal reading may miss a clipped corner. One that's
+  over 100 keys long is read more coarsely. Its speed and pauses aren't used.
+- After a tap, the beam always keeps the prefix that fits best, however rare its words are.
+- A center moves by at most 0.35 of its key's width and height. Other keys follow by a quarter.
+- Nothing is learned from a press, from a touch that's over a key from its target, or from a confirmed
+  word that's shorter than the input or can't be typed. A swipe teaches only where it began, and
+  input after it teaches nothing.
+- A point that isn't finite is refused, and so is a swipe that's empty or whose length overflows.

@@ -1,3 +1,91 @@
 # nearkeys
 
-Decodes uncertain taps, shared-key presses or a swipe into ranked words, on any keyboard layout.
+A Stet package that decodes uncertain taps, shared-key presses or a swipe into ranked words, on any
+keyboard layout, and learns where a person tends to land. It's for watches, remote controls and
+accessibility switches. It uses no files, clock or network.
+
+Add it to your program with `stet add PATH/TO/nearkeys local/nearkeys`. Then:
+
+```stet
+import local/nearkeys { Decoder, Layout, Point, Word }
+
+fn main() {
+  rows = ["q w e r t y u i o p", "a s d f g h j k l", "z x c v b n m"]
+  layout = Layout.of_rows(rows, key_width: 20.0, key_height: 30.0)
+  words = [Word { text: "cat", weight: 50.0 }, Word { text: "car", weight: 40.0 }]
+  var decoder = Decoder(layout, words)
+
+  decoder.tap(Point { x: 93.0, y: 74.0 })  // This just misses c, and lands on v.
+  decoder.tap(Point { x: 22.0, y: 47.0 })
+  decoder.tap(Point { x: 88.0, y: 12.0 })
+
+  suggestions = decoder.suggestions(3)
+  Console.print(suggestions.map(it => it.word).join(", "))  // cat, car
+  Console.print(decoder.literal())  // vat
+
+  // Confirming the person's choice learns from the taps, and starts the next word.
+  decoder.confirm(suggestions.first()?.word else decoder.literal())
+}
+```
+
+demo/main.stet also shows a swipe, a phone keypad and learning. Build it with
+`stet build demo/main.stet -o tmp/demo`, and run `tmp/demo`.
+
+## Setting up
+| Call | What it does |
+|-|-|
+| `Layout(keys)` | Takes any rectangles, each a `Key { letters, center, width, height }`, in any unit. Give the area that can be touched, and leave out keys that type nothing. |
+| `Layout.of_rows(rows, key_width, key_height)` | Makes centered rows of equal keys, such as `["abc def", "ghi jkl"]`. |
+| `Decoder(layout, words, options)` | Takes words whose weights are above 0. It fails on one that the layout can't type. A copy shares the vocabulary, so it's cheap to have one for each person. |
+| `typable_words(layout, words)` | Leaves out the words that the layout can't type. |
+| `Options { beam_width, completes_words }` | How many prefixes are kept (256), and whether started words are completed (true). With only two or three keys, widen the beam, or rare words may be dropped. |
+
+Case is ignored. Accents and punctuation are only typed if the layout has keys for them, so the
+keyboard above offers "café" for `cafe` and "don't" for `dont`.
+
+## Typing a word
+| Call | What it does |
+|-|-|
+| `tap(point)` | Adds a letter, scored by the distance to each key. |
+| `press(key)` | Adds one of a key's letters. `key` is its position in the layout. |
+| `swipe(path)` | Adds letters whose keys the path passes in order. The three can be mixed. |
+| `undo()`, `clear()` | Take back the last input, or all of them. |
+| `suggestions(count)` | Returns `Suggestion { word, score, is_completion }`, best first. |
+| `literal()`, `literal_keys()` | Return what was touched, with no guessing. |
+| `confirm(word)` | Learns from the person's choice, and starts the next word. |
+| `offsets`, `restore_offsets(offsets)` | Let you save what's been learned, for example as JSON, and bring it back. |
+| `learned_keys()` | Returns the keys with their learned centers. |
+
+A score adds up logarithms for the word's weight, for each letter's distance from its key and, in a
+swipe, for straying from the line between one key and the next. src/costs.stet has the numbers.
+
+## Accuracy and speed
+bench/main.stet simulates a typist whose aim is off by 0.35 of a key (one standard deviation), on
+200,000 invented words or on a word list of yours. It loads those in 0.2 s, and peaks at 60 MB. The
+scoring hasn't been tried on real people's touches.
+
+| Input | Right word first | In the top three | Time for a word |
+|-|-:|-:|-:|
+| Taps | 96.5% | 99.0% | 0.2 ms |
+| Taps with a habit that's ignored | 89.5% | 96.4% | 0.2 ms |
+| Taps with a habit that's learned | 95.4% | 99.2% | 0.2 ms |
+| Swipes | 88.5% | 95.2% | 2 ms |
+| Presses on a phone keypad | 92.8% | 98.8% | 0.003 ms |
+
+## What's proved
+These hold for every call that returns. The claims are in nearkeys.stet and proved.stet.
+- Whatever has been typed, undone or confirmed, every suggestion is a word that you gave.
+- Undoing a tap, a press or a swipe restores the whole decoder, and so its suggestions, exactly.
+- Every finite tap is accepted, and adds one key to `literal_keys()`. If it landed on any key as
+  drawn, that's one that it landed on. Turning those keys into the text of `literal()` is only tested.
+- A key's learned center is always inside that key.
+- No more prefixes are kept after an input than the beam's width.
+- A refused input changes nothing, and only `confirm` and `restore_offsets` change the offsets.
+
+## What's only tested
+- Scores, their order and that no word comes twice are compared with models that score every word.
+- Which prefixes a full beam keeps is tested by examples, and by accuracy on 200,000 words. A bounded
+  beam can drop the best word.
+- Spelling, a swipe's literal reading and that learning follows a habit are tested by examples.
+- Indexes and sums are checked at run time, and tested with generated floats and text. An `Offset`'s
+  range is checked when it's built or read.
