@@ -59,6 +59,7 @@ pub fn suggestions_after(
 
   var decoder = Decoder(layout, words, options)
   for action in actions {
+    // No action changes the vocabulary, and suggestions are only taken from it.
     invariant decoder.knows_only(words)
 
     match action {

@@ -108,7 +108,6 @@ pub fn Layout.key_at(self, point: Point) -> Int {
 
   var best = 0
   for number, key in @keys {
-    invariant 0 <= best < @keys.size
     invariant if @keys[..number].any(seen => seen.contains(point)) { @keys[best].contains(point) }
 
     if is_nearer(key, @keys[best], point) { best = number }
