@@ -78,6 +78,7 @@ pub type Decoder {
 }
   claim @offsets.size == @layout.keys.size
   claim every step in @steps { step.beam.size <= @options.beam_width }
+  claim every step in @steps { step.literal_keys.all(key => 0 <= key < @layout.keys.size) }
   claim every pub method {
     identical(@vocabulary, old @vocabulary)
       and identical(@layout, old @layout)
@@ -117,6 +118,9 @@ pub fn typable_words(layout: Layout, words: [Word]) -> List<Word> {
 pub fn Decoder.tap(edit self, point: Point) fails InputError {
   claim fails == not point.is_finite()
   claim if fails { identical(self, old self) }
+  claim if succeeds {
+    @literal_keys() == (old self).literal_keys() + [@layout.key_at(point)]
+  }
 
   if not point.is_finite() { fail :not_finite }
   key_costs = @learned_keys().map(key => costs.of_touch(key, point))
@@ -130,6 +134,7 @@ pub fn Decoder.tap(edit self, point: Point) fails InputError {
 pub fn Decoder.press(edit self, key: Int) fails InputError {
   claim succeeds == (0 <= key < @layout.keys.size)
   claim if fails { identical(self, old self) }
+  claim if succeeds { @literal_keys() == (old self).literal_keys() + [key] }
 
   if not 0 <= key < @layout.keys.size { fail :no_such_key(key) }
   letter_costs = @alphabet.keys.map(keys => if keys.has(key) { some(0) } else { none })
@@ -141,6 +146,13 @@ pub fn Decoder.press(edit self, key: Int) fails InputError {
 // came down to where it was lifted, at any sampling rate.
 pub fn Decoder.swipe(edit self, path: [Point]) fails InputError {
   claim if fails { identical(self, old self) }
+
+  // It reads as the drawn keys under its samples, once for each visit.
+  claim if succeeds {
+    stroke.resample(path, Scale(@layout)) is some(points)
+      and @literal_keys()
+        == (old self).literal_keys() + points.map(point => @layout.key_at(point)).deduped()
+  }
 
   if path.is_empty() { fail :empty_swipe }
   if not path.all(point => point.is_finite()) { fail :not_finite }
@@ -236,7 +248,11 @@ pub fn Decoder.literal_keys(self) -> List<Int> { @steps.flat_map(step => step.li
 
 // Returns the first letter of each of `literal_keys`, whether or not they make a word.
 pub fn Decoder.literal(self) -> Text {
-  @literal_keys().map(key => @layout.keys[key].first_letter()).join("")
+  claim result == @layout.reading(@steps.flat_map(step => step.literal_keys))
+
+  var text = ""
+  for key in @literal_keys() { text.add(@layout.keys[key].first_letter()) }
+  text
 }
 
 fn Decoder.beam(self) -> List<Hypothesis> { @steps.last()?.beam else beams.start(@tree.value) }

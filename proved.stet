@@ -33,12 +33,18 @@ pub fn tap_is_read_literally(edit decoder: Decoder, point: Point) {
     decoder.literal_keys().last() is some(last) and keys[last].contains(point)
   }
 
+  // The text that a person sees grows by that key's first letter, as it's written there.
+  claim if (old decoder).literal() returns earlier and decoder.literal() returns text {
+    text == earlier.bytes + keys[touched].reading()
+  }
+
   decoder.tap(point)
 }
 
 // The literal reading doesn't depend on what's been learned.
 pub fn offsets_leave_the_literal_alone(edit decoder: Decoder, offsets: [Offset]) {
   claim decoder.literal_keys() == (old decoder).literal_keys()
+  claim decoder.literal() == (old decoder).literal()
 
   decoder.restore_offsets(offsets)
 }

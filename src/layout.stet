@@ -17,7 +17,14 @@ pub fn Point.toward(self, other: Point, share: F64) -> Point {
 // A rectangle that types any one of its letters. The first letter is its literal reading.
 pub data Key { letters: Text, center: Point, width: F64, height: F64 }
 
-pub fn Key.first_letter(self) -> Text { unicode.first_graphemes(@letters, 1) }
+pub fn Key.first_letter(self) -> Text {
+  claim result == @reading()
+
+  unicode.first_graphemes(@letters, 1)
+}
+
+// The first character that a person sees on the key, byte for byte.
+pub spec fn Key.reading(self) -> [u8] { @letters.bytes[..unicode.first_grapheme_size(@letters)] }
 
 // The edges count as part of the key.
 pub fn Key.contains(self, point: Point) -> Bool {
@@ -98,6 +105,11 @@ pub fn Layout.of_rows(rows: [Str], key_width: F64, key_height: F64) -> Layout fa
   }
 
   Layout.new(keys)
+}
+
+// What these keys read as, one after another.
+pub spec fn Layout.reading(self, numbers: [Int]) -> [u8] {
+  numbers.flat_map(number => if @keys.get(number) is some(key) { key.reading() } else { [] })
 }
 
 // Returns the number of the key that's under a point, or else of the one whose edge is nearest.

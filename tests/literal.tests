@@ -1,0 +1,36 @@
+// The literal reading follows the keys as they're drawn and marked.
+
+import nearkeys { Decoder, Layout, Offset, Point }
+import ./fixtures { even }
+
+fn at(x: F64) -> Point { Point { x, y: 0.5 } }
+
+test "a key reads as its first letter, exactly as that's written" {
+  (label, reading) = each(
+    ("A", "A"),
+    ("aA", "a"),
+    ("Дд", "Д"),
+    ("éa", "é"),
+    ("e\u{301}a", "e\u{301}"),
+    ("किक", "कि"),
+    ("’,", "’"),
+  )
+  var decoder = Decoder(Layout.of_rows([label], 1.0, 1.0), [])
+  decoder.tap(at(0.5))
+  decoder.press(0)
+  decoder.swipe([at(0.1), at(0.9)])
+  expect decoder.literal() == reading.repeat(3)
+}
+
+test "taps and swipes read the keys as drawn, whatever has been learned" {
+  var decoder = Decoder(Layout.of_rows(["a b c d"], 1.0, 1.0), even("ad"))
+  decoder.restore_offsets([Offset { x: each(-0.35, 0.0, 0.35) }; 4])
+
+  // Each of these is near enough to an edge for a neighbor's learned key to cover it.
+  (left, right) = (at(1.1), at(2.9))
+  decoder.swipe([left, right, left])
+  expect decoder.literal() == "bcb" and decoder.literal_keys() == [1, 2, 1]
+  decoder.tap(left)
+  decoder.tap(right)
+  expect decoder.literal() == "bcbbc"
+}
