@@ -176,7 +176,16 @@ pub fn Decoder.clear(edit self) { @steps.clear() }
 // the literal reading, and isn't added to the vocabulary. Returns how many touches were learned
 // from. That leaves out any that were far from their key, and is 0 if the word has too few letters.
 pub fn Decoder.confirm(edit self, word: Str) -> ignorable Int {
+  spec typed = old @steps
+
   claim @literal_keys().is_empty()
+
+  // It only learns from a tap or a swipe's start, and never from one that follows a swipe.
+  claim before habits.learn(point: touch) {
+    any at in 0..typed.size {
+      begins_at(typed[at].input, touch) and typed[..at].all(step => step.input is not :swipe(_))
+    }
+  }
 
   steps = replace(edit @steps, [])
   spelling = @alphabet.spell(word) else return 0
@@ -184,6 +193,8 @@ pub fn Decoder.confirm(edit self, word: Str) -> ignorable Int {
 
   var learned = 0
   for at, step in steps {
+    invariant steps[..at].all(earlier => earlier.input is not :swipe(_))
+
     match step.input {
       :tap(point) => learned += Int(@learn(spelling[at], point))
       :press(_) => {}
@@ -259,4 +270,12 @@ fn Decoder.beam(self) -> List<Hypothesis> { @steps.last()?.beam else beams.start
 
 pub spec fn Decoder.knows_only(self, words: [Word]) -> Bool {
   every word in @vocabulary.words { is_listed(word.text, words) }
+}
+
+spec fn begins_at(input: Input, touch: Point) -> Bool {
+  match input {
+    :tap(point) => identical(point, touch)
+    :press(_) => false
+    :swipe(path) => path.size > 0 and identical(path[0], touch)
+  }
 }

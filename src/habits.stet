@@ -46,6 +46,14 @@ pub fn Offset.apply(self, key: Key) -> Key {
 
 // Learns that a touch at `point` was meant for key number `meant`. Returns false if it was a slip.
 pub fn learn(edit offsets: [Offset], keys: [Key], meant: Int, point: Point) -> Bool {
+  proved require 0 <= meant < keys.size, offsets.size == keys.size, keys[meant].has_area()
+
+  // A slip is a touch that's over one key from its target's learned center, and it moves nothing.
+  spec miss = (old offsets)[meant].apply(keys[meant]).miss(point)
+
+  claim result == not (miss.0.hypot(miss.1) > 1.0)
+  claim result or identical(offsets, old offsets)
+
   before = offsets[meant]
   (across, down) = before.apply(keys[meant]).miss(point)
   if across.hypot(down) > max_miss { return false }

@@ -1,6 +1,6 @@
 import json
 import nearkeys { Decoder, Layout, Offset, Point, WrongKeyCount }
-import ./fixtures { even, key_of, offered, press_out, qwerty, tap_out }
+import ./fixtures { centers, even, key_of, offered, press_out, qwerty, tap_out }
 
 fn practice(edit decoder: Decoder, word: Str, right: F64, down: F64) {
   for _ in 0..100 {
@@ -70,6 +70,52 @@ test "nothing is learned from a word that doesn't fit the taps" {
   tap_out(edit decoder, "was", right: 1.0)
   expect decoder.confirm(each("", "wa", "pop", "да")) == 0
   expect not has_learned(decoder) and decoder.literal() == ""
+}
+
+test "a touch teaches if it's up to one key from its target, in any direction" {
+  (right, down, teaches) = each(
+    (10.0, 0.0, true),
+    (10.1, 0.0, false),
+    (0.0, 20.0, true),
+    (0.0, 20.1, false),
+    (7.0, 14.0, true),
+    (7.1, 14.2, false),
+  )
+  sign = each(1.0, -1.0)
+  var decoder = Decoder(qwerty(), even("g"))
+  tap_out(edit decoder, "g", right * sign, down * sign)
+  expect decoder.confirm("g") == Int(teaches)
+  expect has_learned(decoder) == teaches
+}
+
+test "a slip is measured from the learned center" {
+  (right, learned) = each((12.0, 1), (-8.0, 0))
+  var decoder = Decoder(qwerty(), even("g"))
+  decoder.restore_offsets([Offset { x: 0.3 }; 26])
+  tap_out(edit decoder, "g", right)
+  expect decoder.confirm("g") == learned
+}
+
+test "input before a swipe teaches, and input after it doesn't" {
+  var decoder = Decoder(qwerty(), even("seeds"))
+  tap_out(edit decoder, "s", right: 2.0)
+  decoder.swipe(centers(qwerty(), "e"))
+  var stopped = copy decoder
+
+  // This is near both e and d, so it would teach whichever letter it was matched with.
+  between = Point { x: 28.0, y: 20.0 }
+  if each(true, false) { decoder.tap(between) } else { decoder.swipe([between]) }
+  expect decoder.confirm("seeds") == 2
+  expect stopped.confirm("seeds") == 2
+  expect has_learned(decoder) and decoder.offsets == stopped.offsets
+}
+
+test "a tap after a press teaches its own letter" {
+  var decoder = Decoder(qwerty(), even("am"))
+  press_out(edit decoder, "a")
+  tap_out(edit decoder, "m", right: 2.0)
+  expect decoder.confirm("am") == 1
+  expect offset_of(decoder, 'm').x > offset_of(decoder, 'a').x
 }
 
 test "nothing is learned from presses, or from taps that were undone or cleared" {
