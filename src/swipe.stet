@@ -47,6 +47,9 @@ pub fn Swipe.advance(
 ) -> List<Hypothesis> {
   claim result.size <= width
 
+  // The width holds on the way too, each time that prefixes are given another letter.
+  claim before Swipe.extend(traces: kept) { kept.size <= width }
+
   var traces = List<Trace>()
   for parent in beam {
     tree.each_child(parent.node, (node, child) => {
@@ -58,16 +61,32 @@ pub fn Swipe.advance(
   var ended = List<Hypothesis>()
   while not traces.is_empty() {
     keep_best(edit traces, width)
-    for trace in replace(edit traces, []) {
+    for trace in traces {
       ended.push(Hypothesis { node: trace.node, cost: trace.cost_of_ending() })
-      tree.each_child(trace.node, (node, child) => {
-        arrivals = alphabet.keys[child.letter].map(key => @continue_to(key, trace.arrivals))
-        traces.push(Trace(node, arrivals, child.best_cost))
-      })
     }
+
+    traces = @extend(traces, tree, alphabet)
   }
 
   beams.pruned(ended, tree, width)
+}
+
+// Follows each trace by one more letter.
+fn Swipe.extend(
+  edit self,
+  take traces: List<Trace>,
+  tree: PrefixTree,
+  alphabet: Alphabet,
+) -> List<Trace> {
+  var longer = List<Trace>()
+  for trace in take traces {
+    tree.each_child(trace.node, (node, child) => {
+      arrivals = alphabet.keys[child.letter].map(key => @continue_to(key, trace.arrivals))
+      longer.push(Trace(node, arrivals, child.best_cost))
+    })
+  }
+
+  longer
 }
 
 // The finger may linger around its first key, as it does for a word that has no other.

@@ -1,4 +1,4 @@
-import nearkeys { Decoder, Layout, Point }
+import nearkeys { Decoder, Layout, Options, Point }
 import ./fixtures { centers, even, key_of, keypad, offered, qwerty, tap_out, weighted }
 
 // Swipes in straight lines between the letters' keys.
@@ -67,6 +67,15 @@ test "swipes and taps can make one word, and are undone one at a time" {
   expect decoder.suggestions(9) == after_swipe
   decoder.undo()
   expect decoder.suggestions(9) == after_tap
+}
+
+test "a prefix that's over the beam's width partway through a swipe isn't followed" {
+  // The second word fits the whole path far better, but the first one's prefix leads on the way.
+  (leader, best) = each(("qz", "wp"), ("qwz", "qap"), ("qwez", "qwsp"))
+  beam_width = each(1, 2)
+  var decoder = Decoder(qwerty(), even("{leader} {best}"), Options { beam_width })
+  swipe_out(edit decoder, "qp")
+  expect offered(decoder, 9).has(best) == (beam_width == 2)
 }
 
 test "a confirmed swipe teaches where it began, and swipes use what's been learned" {
