@@ -1,5 +1,5 @@
-import nearkeys { Decoder, Layout, Options, Point }
-import ./fixtures { centers, even, key_of, keypad, offered, qwerty, tap_out, weighted }
+import nearkeys { Decoder, Layout, Options, Point, Suggestion }
+import ./fixtures { centers, even, key_of, keypad, offered, press_out, qwerty, tap_out, weighted }
 
 // Swipes in straight lines between the letters' keys.
 fn swipe_out(edit decoder: Decoder, letters: Str) {
@@ -76,6 +76,19 @@ test "a prefix that's over the beam's width partway through a swipe isn't follow
   var decoder = Decoder(qwerty(), even("{leader} {best}"), Options { beam_width })
   swipe_out(edit decoder, "qp")
   expect offered(decoder, 9).has(best) == (beam_width == 2)
+}
+
+test "only the last input decides whether a word is completed" {
+  var decoder = Decoder(qwerty(), even("swimming"))
+  swipe_out(edit decoder, "swi")
+  expect decoder.suggestions(9).map(it => it.is_completion) == [false]
+
+  if each(true, false) { tap_out(edit decoder, "m") } else { press_out(edit decoder, "m") }
+  expect decoder.suggestions(9)
+    == [Suggestion { word: "swimming", score: -4.0, is_completion: true }]
+
+  swipe_out(edit decoder, "mi")
+  expect decoder.suggestions(9).map(it => it.is_completion) == [false]
 }
 
 test "a confirmed swipe teaches where it began, and swipes use what's been learned" {
