@@ -243,6 +243,11 @@ pub fn Decoder.suggestions(self, count: Size) -> List<Suggestion> {
   claim result.size <= count
   claim every suggestion in result { is_listed(suggestion.word, @vocabulary.words) }
 
+  // No word is offered twice.
+  claim every later in 0..result.size {
+    every earlier in 0..later { result[earlier].word != result[later].word }
+  }
+
   step = @steps.last() else return []
 
   // A finger that's lifted has reached the end of its word.

@@ -18,6 +18,7 @@ pub fn best_matches(
   completes: Bool,
 ) -> List<Match> {
   claim result.size <= count
+  claim are_distinct(result)
 
   var leads = Heap<Lead>()
   for hypothesis in beam {
@@ -29,6 +30,9 @@ pub fn best_matches(
 
   var matches = List<Match>(), seen = Set<Rank>()
   while matches.size < count and leads.pop(is_better) is some(lead) {
+    invariant every found in matches { seen.has(found.rank) }
+    invariant are_distinct(matches)
+
     if lead.subtree is some(node) {
       input_cost = lead.best.cost - tree.nodes[node].best_cost
       add_words(edit leads, tree, node, input_cost, is_completion: true)
@@ -64,4 +68,10 @@ fn add_children(edit leads: Heap<Lead>, tree: PrefixTree, parent: NodeId, input_
 fn is_better(a: Lead, b: Lead) -> Bool {
   (a.best.cost, a.best.rank, a.best.is_completion)
     < (b.best.cost, b.best.rank, b.best.is_completion)
+}
+
+pub spec fn are_distinct(matches: [Match]) -> Bool {
+  every later in 0..matches.size {
+    every earlier in 0..later { matches[earlier].rank != matches[later].rank }
+  }
 }

@@ -17,6 +17,10 @@ pub VocabularyError is Shown {
 
 // The heaviest word is first, and a word's position is its rank.
 pub type Vocabulary { pub readonly words: List<Word> }
+  claim every later in 0..@words.size {
+    every earlier in 0..later { @words[earlier].text != @words[later].text }
+  }
+  claim every rank in 1..@words.size { @words[rank - 1].weight >= @words[rank].weight }
 
 // A word that's listed more than once gets the sum of its weights.
 pub fn Vocabulary.new(given: [Word]) -> Vocabulary fails VocabularyError {
@@ -27,6 +31,7 @@ pub fn Vocabulary.new(given: [Word]) -> Vocabulary fails VocabularyError {
   var totals = Map<Text, F64>()
   for word in given {
     invariant every text, _ in totals { is_listed(text, given) }
+    invariant every _, weight in totals { weight.is_finite() }
 
     edit total = totals.get_or_insert(word.text, 0.0)
     total += word.weight
