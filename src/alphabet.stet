@@ -1,5 +1,7 @@
 // The letters that a layout can type, and how a word is spelled with them.
 
+must only panic explicitly
+
 import text_search
 import unicode
 import ./layout { Layout }
@@ -9,13 +11,18 @@ pub type Letter = u32
 
 // `keys` has the numbers of the keys that type each letter.
 pub type Alphabet { letters: Map<Char, Letter>, pub readonly keys: List<List<Int>> }
+  claim every _, letter in @letters { letter < @keys.size }
+  claim every numbers in @keys { numbers.size > 0 }
 
 pub fn Alphabet.new(layout: Layout) -> Alphabet {
+  claim result.fits(layout.keys.size)
+
   var letters = Map<Char, Letter>(), keys = List<List<Int>>()
   for number, key in layout.keys {
     label = normalized(key.letters)
     for char in label.chars {
-      letter = letters.get_or_insert(char, u32(keys.size))
+      next = u32.of(keys.size) else panic("Unicode has under 2^32 characters")
+      letter = letters.get_or_insert(char, next)
       if letter == keys.size { keys.push([]) }
       keys[letter].push_unique(number)
     }
@@ -27,7 +34,7 @@ pub fn Alphabet.new(layout: Layout) -> Alphabet {
 // Returns the letters that a person types for a word, or none if it can't be typed. A character
 // that has no key is typed without its accents, or left out if it's punctuation or a space.
 pub fn Alphabet.spell(self, word: Str) -> List<Letter>? {
-  claim if result is some(spelling) { spelling.size > 0 }
+  claim if result is some(spelling) { spelling.size > 0 and @has_all(spelling) }
 
   var spelling = List<Letter>()
   text = normalized(word)
@@ -44,6 +51,8 @@ pub fn Alphabet.spell(self, word: Str) -> List<Letter>? {
 
 // Returns what's typed in place of a character that has no key.
 fn Alphabet.substitute(self, char: Char) -> List<Letter>? {
+  claim if result is some(spelling) { @has_all(spelling) }
+
   var spelling = List<Letter>()
   parts = unicode.nfd("{char}")
   for part in parts.chars {
@@ -67,3 +76,12 @@ fn Alphabet.substitute(self, char: Char) -> List<Letter>? {
 }
 
 fn normalized(text: Str) -> Text { unicode.fold_simple(unicode.nfc(text)) }
+
+// Whether every key that it names is in a layout of this size.
+pub spec fn Alphabet.fits(self, key_count: Int) -> Bool {
+  every numbers in @keys { numbers.all(number => 0 <= number < key_count) }
+}
+
+pub spec fn Alphabet.has_all(self, spelling: [Letter]) -> Bool {
+  every letter in spelling { letter < @keys.size }
+}

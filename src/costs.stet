@@ -52,11 +52,16 @@ pub fn of_step(start: Point, end: Point, origin: Point, target: Point) -> Cost {
   at_most(step.length() * stray + detour * wasted, worst_step)
 }
 
+// The largest float is under e^1455 times the smallest.
+const rarest_word: Cost = 1_455_000
+
+pub type WordCost = Cost where 0 <= it <= rarest_word
+
 // The cost of a word, next to the heaviest one in its vocabulary.
-pub fn of_weight(weight: F64, heaviest: F64) -> Cost {
+pub fn of_weight(weight: F64, heaviest: F64) -> WordCost {
   // Their ratio could overflow, so the logarithms are taken first.
-  ((heaviest.ln() - weight.ln()) * unit).round().to_int()
-    else panic("weights are finite and above 0")
+  ((heaviest.ln() - weight.ln()) * unit).round().to_int(0, rarest_word)
+    else panic("weights are finite, above 0 and at most the heaviest")
 }
 
 // The limit also stands for a distance that was too large to work out.

@@ -49,6 +49,11 @@ test "words with one spelling share a node, and cost more as they get lighter" {
   expect tree.word_costs == [0, 2303]
 }
 
+test "the lightest possible word has a cost beside the heaviest" {
+  words = [Word { text: "a", weight: F64.max_value() }, Word { text: "b", weight: 5e-324 }]
+  expect PrefixTree(Vocabulary(words), abc()).word_costs == [0, 1_454_223]
+}
+
 test "a word that can't be typed is refused" {
   words = [Word { text: "cab", weight: 1.0 }, Word { text: "cat", weight: 1.0 }]
   expect PrefixTree(Vocabulary(words), abc()) fails :cannot_type("cat")
