@@ -79,6 +79,10 @@ pub type Decoder {
   claim @offsets.size == @layout.keys.size
   claim every step in @steps { step.beam.size <= @options.beam_width }
   claim every step in @steps { step.literal_keys.all(key => 0 <= key < @layout.keys.size) }
+  // Every number that stands for a key, a letter, a word or a prefix is in range.
+  claim @alphabet.fits(@layout.keys.size) and @tree.value.fits(@alphabet.keys.size)
+  claim @tree.word_costs.size == @vocabulary.words.size
+  claim every step in @steps { beams.is_sound(step.beam, @tree.value) }
   claim every pub method {
     identical(@vocabulary, old @vocabulary)
       and identical(@layout, old @layout)

@@ -1,6 +1,7 @@
 // A bounded set of guesses at which prefix has been typed so far.
 
-import sorted
+must only panic explicitly
+
 import ./costs { Cost }
 import ./prefix_tree { NodeId, PrefixTree }
 
@@ -10,7 +11,19 @@ pub type Width = Size where it >= 1
 // `cost` is how badly the input fits the prefix. It leaves out the weights of the words.
 pub data Hypothesis { node: NodeId, cost: Cost }
 
+// Whether each prefix is in the tree, with a cost that can't overflow.
+pub spec fn is_sound(beam: [Hypothesis], tree: PrefixTree) -> Bool {
+  every it in beam {
+    Int(it.node) < tree.nodes.size and 0 <= it.cost <= cost_limit(it.node)
+  }
+}
+
+// A node comes after its parent, so its position is at least its number of letters.
+pub spec fn cost_limit(node: NodeId) -> Int { Int(node) * costs.most_per_letter }
+
 pub fn start(tree: PrefixTree) -> List<Hypothesis> {
+  claim is_sound(result, tree)
+
   if tree.root() is some(node) { [Hypothesis { node, cost: 0 }] } else { [] }
 }
 
@@ -21,11 +34,19 @@ pub fn advance(
   letter_costs: [Cost?],
   width: Width,
 ) -> List<Hypothesis> {
+  proved require is_sound(beam, tree), tree.fits(letter_costs.size)
+  proved require every cost in letter_costs { 0 <= (cost else 0) <= costs.most_per_letter }
+
   claim result.size <= width
+  claim is_sound(result, tree)
 
   var longer = List<Hypothesis>()
   for parent in beam {
+    invariant is_sound(longer, tree)
+
     tree.each_child(parent.node, (node, child) => {
+      invariant is_sound(longer, tree)
+
       if letter_costs[child.letter] is some(cost) {
         longer.push(Hypothesis { node, cost: parent.cost + cost })
       }
@@ -38,14 +59,42 @@ pub fn advance(
 // Keeps the hypotheses that lead to the cheapest words. The one that fits the input best is always
 // among them, or else common words could crowd out a rare one that's being typed perfectly.
 pub fn pruned(candidates: [Hypothesis], tree: PrefixTree, width: Width) -> List<Hypothesis> {
-  claim result.size <= width
+  proved require is_sound(candidates, tree)
+
+  claim result.size == min(width, candidates.size)
+  claim every kept in result { candidates.has(kept) }
 
   closest = candidates.min_by(it => (it.cost, tree.nodes[it.node].best_rank)) else return []
-  sorted.smallest(candidates, width, (a, b) => {
-    (a != closest, outlook(a, tree), a.node) < (b != closest, outlook(b, tree), b.node)
+  rated = candidates.map(it => Rated {
+    hypothesis: it,
+    priority: (it != closest, it.cost + tree.nodes[it.node].best_cost, it.node),
   })
+
+  best_of(rated, width, (a, b) => a.priority < b.priority).map(it => it.hypothesis)
 }
 
-fn outlook(hypothesis: Hypothesis, tree: PrefixTree) -> Cost {
-  hypothesis.cost + tree.nodes[hypothesis.node].best_cost
+// The lowest priority is the first to be kept.
+type Rated { hypothesis: Hypothesis, priority: (Bool, Cost, NodeId) }
+
+// Returns the first `width` items, in order. Unlike `sorted.smallest`, it's known to return only
+// items that it was given.
+pub fn best_of<T>(take items: List<T>, width: Width, before: fn(T, T) -> Bool) -> List<T> {
+  claim result.size == min(width, old items.size)
+  claim are_among(result, old items)
+
+  var rest = Heap.of(items, before), best = List<T>()
+  while best.size < width and rest.pop(before) is some(item) {
+    invariant best.size + rest.size == old items.size
+    invariant are_among(rest.items(), old items) and are_among(best, old items)
+
+    best.push(item)
+  }
+
+  best
+}
+
+spec fn are_among<T: Exact>(chosen: [T], items: [T]) -> Bool {
+  every it in chosen {
+    any item in items { identical(it, item) }
+  }
 }

@@ -15,14 +15,19 @@ pub const unit = 1000.0
 // A word that's only been started has to be about 55 times as heavy to beat a finished one.
 pub const completion: Cost = 4000
 
+// No letter adds more than this to a prefix's cost. It's only used to prove that sums fit.
+pub const most_per_letter: Cost = 1 << 24
+
 // The standard deviation of a person's aim, as a share of the key's width or height.
 const aim_spread = 0.4
 
 // People sometimes aim at the wrong key altogether, so beyond about two keys a miss costs no more.
-const wrong_key: Cost = 10_000
+pub const wrong_key: Cost = 10_000
 
 // The cost of touching `point` when `key` was meant.
 pub fn of_touch(key: Key, point: Point) -> Cost {
+  claim 0 <= result <= wrong_key
+
   (across, down) = key.miss(point)
   at_most((across * across + down * down) / (2.0 * aim_spread * aim_spread), wrong_key)
 }
@@ -37,11 +42,13 @@ const detour = 3.0
 // fills with prefixes that leap to the end of the path.
 pub const usual_step: Cost = 200
 
-const worst_step: Cost = 10_000
+pub const worst_step: Cost = 10_000
 
 // The cost of a swipe's step from `start` to `end`, on the way from one key's center to another's.
 // All four are measured in keys.
 pub fn of_step(start: Point, end: Point, origin: Point, target: Point) -> Cost {
+  claim 0 <= result <= worst_step
+
   step = vec2(end.x - start.x, end.y - start.y)
   leg = vec2(target.x - origin.x, target.y - origin.y)
   heading = leg.normalize_or_zero()
@@ -66,5 +73,9 @@ pub fn of_weight(weight: F64, heaviest: F64) -> WordCost {
 
 // The limit also stands for a distance that was too large to work out.
 fn at_most(logarithm: F64, limit: Cost) -> Cost {
+  require limit >= 0
+
+  claim 0 <= result <= limit
+
   (logarithm * unit).round().to_int(0, limit) else limit
 }

@@ -1,6 +1,8 @@
 // Turns a beam into ranked words.
 
-import ./beam { Hypothesis }
+must only panic explicitly
+
+import ./beam { Hypothesis, is_sound }
 import ./costs { Cost }
 import ./prefix_tree { NodeId, PrefixTree, Rank }
 
@@ -17,11 +19,16 @@ pub fn best_matches(
   count: Size,
   completes: Bool,
 ) -> List<Match> {
+  proved require is_sound(beam, tree)
+
   claim result.size <= count
+  claim every found in result { found.rank < tree.word_costs.size and found.cost >= 0 }
   claim are_distinct(result)
 
   var leads = Heap<Lead>()
   for hypothesis in beam {
+    invariant are_sound(leads.items(), tree)
+
     add_words(edit leads, tree, hypothesis.node, hypothesis.cost, is_completion: false)
     if completes {
       add_children(edit leads, tree, hypothesis.node, hypothesis.cost + costs.completion)
@@ -32,6 +39,8 @@ pub fn best_matches(
   while matches.size < count and leads.pop(is_better) is some(lead) {
     invariant every found in matches { seen.has(found.rank) }
     invariant are_distinct(matches)
+    invariant are_sound(leads.items(), tree)
+    invariant every found in matches { found.rank < tree.word_costs.size and found.cost >= 0 }
 
     if lead.subtree is some(node) {
       input_cost = lead.best.cost - tree.nodes[node].best_cost
@@ -52,14 +61,28 @@ fn add_words(
   input_cost: Cost,
   is_completion: Bool,
 ) {
+  proved require Int(node) < tree.nodes.size, 0 <= input_cost <= most_input_cost
+  proved require are_sound(leads.items(), tree)
+
+  claim are_sound(leads.items(), tree)
+
   for rank in tree.words_at(node) {
+    invariant are_sound(leads.items(), tree)
+
     best = Match { cost: input_cost + tree.word_costs[rank], rank, is_completion }
     leads.push(Lead { best, subtree: none }, is_better)
   }
 }
 
 fn add_children(edit leads: Heap<Lead>, tree: PrefixTree, parent: NodeId, input_cost: Cost) {
+  proved require Int(parent) < tree.nodes.size, 0 <= input_cost <= most_input_cost
+  proved require are_sound(leads.items(), tree)
+
+  claim are_sound(leads.items(), tree)
+
   tree.each_child(parent, (node, child) => {
+    invariant are_sound(leads.items(), tree)
+
     best = Match { cost: input_cost + child.best_cost, rank: child.best_rank, is_completion: true }
     leads.push(Lead { best, subtree: node }, is_better)
   })
@@ -73,5 +96,19 @@ fn is_better(a: Lead, b: Lead) -> Bool {
 pub spec fn are_distinct(matches: [Match]) -> Bool {
   every later in 0..matches.size {
     every earlier in 0..later { matches[earlier].rank != matches[later].rank }
+  }
+}
+
+// More than any hypothesis costs, with room for a word's cost to be added.
+const most_input_cost: Cost = 1 << 61
+
+spec fn are_sound(leads: [Lead], tree: PrefixTree) -> Bool {
+  every lead in leads {
+    if lead.subtree is some(node) {
+      Int(node) < tree.nodes.size
+        and 0 <= lead.best.cost - tree.nodes[node].best_cost <= most_input_cost
+    } else {
+      lead.best.rank < tree.word_costs.size and lead.best.cost >= 0
+    }
   }
 }

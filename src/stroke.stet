@@ -8,6 +8,9 @@ const step_length = 0.25
 // A swipe that would take more steps, and so crosses over 100 keys, gets longer ones instead.
 const most_steps = 400.0
 
+// Rounding each part of a path up to whole steps can double their number, but no more.
+pub const most_samples = 1000
+
 // The size of a layout's typical key. Distances along a swipe are measured in these.
 pub data Scale { width: F64, height: F64 }
 
@@ -29,6 +32,8 @@ fn Scale.distance(self, a: Point, b: Point) -> F64 { @in_keys(a).distance_to(@in
 pub fn resample(path: [Point], scale: Scale) -> List<Point>? {
   require path.size > 0
 
+  claim if result is some(points) { 1 <= points.size <= most_samples }
+
   var length = 0.0
   for at in 1..path.size { length += scale.distance(path[at - 1], path[at]) }
   if not length < F64.max_value() / 2.0 { return none }
@@ -36,6 +41,8 @@ pub fn resample(path: [Point], scale: Scale) -> List<Point>? {
 
   var samples: List<Point> = [path[0]]
   for at, end in path {
+    invariant 1 <= samples.size <= most_samples
+
     start = samples[samples.size - 1]
     if start == end { continue }
 
@@ -43,10 +50,13 @@ pub fn resample(path: [Point], scale: Scale) -> List<Point>? {
     distance = scale.distance(start, end)
     if distance < step and at < path.size - 1 { continue }
 
-    pieces = (distance / step).ceil().to_int() else panic("no part is longer than the path")
+    pieces = (distance / step).ceil().to_int(0, most_samples) else too_many_samples()
+    if max(pieces, 1) > most_samples - samples.size { too_many_samples() }
     for piece in 1..pieces { samples.push(start.toward(end, F64(piece) / F64(pieces))) }
     samples.push(end)
   }
 
   samples
 }
+
+pub fn too_many_samples() -> never { panic("a path's parts are no longer than the whole") }

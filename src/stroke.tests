@@ -16,6 +16,25 @@ test "a huge path gets longer steps, until its length overflows" {
   expect resample(along([-1e308, 1e308]), Scale { width: 1.0, height: 1.0 }) is none
 }
 
+test "a path whose every part is just over a step has the most samples" {
+  parts = each(199, 399, 400, 401, 799, 1199)
+  straight = along(List.filled_by(parts + 1, at => F64(at) * 80.0))
+  zigzag = along(List.filled_by(parts + 1, at => F64(at % 2) * 80.0))
+  samples = try resample(each(straight, zigzag), wide)
+  expect if parts == 399 { samples.size == 799 } else { samples.size <= 802 }
+}
+
+test "any finite path is refused, or keeps its ends in a bounded number of samples" (
+  first: Point,
+  rest: List<Point>,
+  width: F64,
+) {
+  path = ([first] + rest).filter(point => point.is_finite())
+  if path.is_empty() or not 0.0 < width.abs() < F64.infinity() { return }
+  samples = resample(path, Scale { width: width.abs(), height: 1.0 }) else return
+  expect samples.size <= 802 and samples[0] == path[0] and samples.last() == path.last()
+}
+
 test "one large key doesn't change the scale" {
   var keys = copy Layout.of_rows(["a b c"], 2.0, 3.0).keys
   keys[1].width = 50.0

@@ -4,10 +4,11 @@
 // last with the last, and the others in order between them. A letter costs what a tap at its sample
 // would. Each step between two letters costs more as it strays from the line between their keys.
 
-import sorted
+must only panic explicitly
+
 import ./alphabet { Alphabet }
 import ./beam as beams { Hypothesis, Width }
-import ./costs { Cost }
+import ./costs { Cost, WordCost }
 import ./layout { Key, Point }
 import ./prefix_tree { NodeId, PrefixTree }
 import ./stroke { Scale }
@@ -28,8 +29,37 @@ pub type Swipe {
   touches: List<List<Cost>>,  // For each key, the cost of matching it at each sample.
   legs: Map<(Int, Int), List<Cost>> = Map(),  // For two keys, the cost of each step between them.
 }
+  claim 1 <= @samples.size <= stroke.most_samples
+  claim @touches.size == @centers.size
+  claim every row in @touches { is_row(row, @samples.size, costs.wrong_key) }
+  claim every _, row in @legs { is_row(row, @samples.size, costs.worst_step) }
+
+// Whether there's a cost for each sample, and none is over the limit.
+spec fn is_row(row: [Cost], sample_count: Int, limit: Int) -> Bool {
+  row.size == sample_count and every cost in row { 0 <= cost <= limit }
+}
+
+spec fn Arrival.fits(self, key_count: Int, sample_count: Int, limit: Int) -> Bool {
+  0 <= @key < key_count and is_row(@costs, sample_count, limit)
+}
+
+spec fn Trace.fits(self, key_count: Int, sample_count: Int) -> Bool {
+  @arrivals.size > 0 and every arrival in @arrivals {
+    arrival.fits(key_count, sample_count, beams.cost_limit(@node))
+  }
+}
+
+spec fn Swipe.can_follow(self, traces: [Trace], tree: PrefixTree) -> Bool {
+  every trace in traces {
+    Int(trace.node) < tree.nodes.size and trace.fits(@centers.size, @samples.size)
+  }
+}
 
 pub fn Swipe.new(samples: [Point], keys: [Key], scale: Scale) -> Swipe {
+  proved require 1 <= samples.size <= stroke.most_samples
+
+  claim result.centers.size == keys.size
+
   Swipe {
     samples: samples.map(sample => scale.in_keys(sample)),
     centers: keys.map(key => scale.in_keys(key.center)),
@@ -45,14 +75,22 @@ pub fn Swipe.advance(
   alphabet: Alphabet,
   width: Width,
 ) -> List<Hypothesis> {
+  proved require beams.is_sound(beam, tree)
+  proved require tree.fits(alphabet.keys.size), alphabet.fits(@centers.size)
+
   claim result.size <= width
+  claim beams.is_sound(result, tree)
 
   // The width holds on the way too, each time that prefixes are given another letter.
   claim before Swipe.extend(traces: kept) { kept.size <= width }
 
   var traces = List<Trace>()
   for parent in beam {
+    invariant @can_follow(traces, tree)
+
     tree.each_child(parent.node, (node, child) => {
+      invariant @can_follow(traces, tree)
+
       arrivals = alphabet.keys[child.letter].map(key => @begin_at(key, parent.cost))
       traces.push(Trace(node, arrivals, child.best_cost))
     })
@@ -60,8 +98,15 @@ pub fn Swipe.advance(
 
   var ended = List<Hypothesis>()
   while not traces.is_empty() {
-    keep_best(edit traces, width)
+    invariant @can_follow(traces, tree) and beams.is_sound(ended, tree)
+
+    if traces.size > width {
+      traces = beams.best_of(traces, width, (a, b) => (a.outlook, a.node) < (b.outlook, b.node))
+    }
+
     for trace in traces {
+      invariant beams.is_sound(ended, tree)
+
       ended.push(Hypothesis { node: trace.node, cost: trace.cost_of_ending() })
     }
 
@@ -72,27 +117,47 @@ pub fn Swipe.advance(
 }
 
 // Follows each trace by one more letter.
-fn Swipe.extend(
-  edit self,
-  take traces: List<Trace>,
-  tree: PrefixTree,
-  alphabet: Alphabet,
-) -> List<Trace> {
+fn Swipe.extend(edit self, traces: [Trace], tree: PrefixTree, alphabet: Alphabet) -> List<Trace> {
+  proved require @can_follow(traces, tree)
+  proved require tree.fits(alphabet.keys.size), alphabet.fits(@centers.size)
+
+  claim @can_follow(result, tree)
+
   var longer = List<Trace>()
-  for trace in take traces {
+  for trace in traces {
+    invariant @can_follow(longer, tree)
+
     tree.each_child(trace.node, (node, child) => {
-      arrivals = alphabet.keys[child.letter].map(key => @continue_to(key, trace.arrivals))
-      longer.push(Trace(node, arrivals, child.best_cost))
+      invariant @can_follow(longer, tree)
+
+      longer.push(@follow(trace, node, alphabet.keys[child.letter], child.best_cost))
     })
   }
 
   longer
 }
 
+// Follows a trace to one of its children, whose letter is on `keys`.
+fn Swipe.follow(edit self, trace: Trace, child: NodeId, keys: [Int], best_word: WordCost) -> Trace {
+  proved require trace.fits(@centers.size, @samples.size), trace.node < child
+  proved require keys.size > 0, keys.all(key => 0 <= key < @centers.size)
+
+  claim result.node == child and result.fits(@centers.size, @samples.size)
+
+  Trace(child, keys.map(key => @continue_to(key, trace)), best_word)
+}
+
 // The finger may linger around its first key, as it does for a word that has no other.
 fn Swipe.begin_at(self, key: Int, cost_so_far: Cost) -> Arrival {
+  proved require 0 <= key < @centers.size, 0 <= cost_so_far <= impossible
+
+  claim result.fits(@centers.size, @samples.size, cost_so_far + costs.most_per_letter)
+
   var total = cost_so_far + @touches[key][0], totals = List<Cost>()
-  for step in leg_costs(@samples, @centers[key], @centers[key]) {
+  for at, step in leg_costs(@samples, @centers[key], @centers[key]) {
+    invariant 0 <= total <= cost_so_far + costs.wrong_key + at * costs.worst_step
+    invariant is_row(totals, at, total)
+
     total += step
     totals.push(total)
   }
@@ -100,12 +165,33 @@ fn Swipe.begin_at(self, key: Int, cost_so_far: Cost) -> Arrival {
   Arrival { key, costs: totals }
 }
 
-fn Swipe.continue_to(edit self, key: Int, previous: [Arrival]) -> Arrival {
+fn Swipe.continue_to(edit self, key: Int, previous: Trace) -> Arrival {
+  spec limit = beams.cost_limit(previous.node)
+
+  proved require 0 <= key < @centers.size, previous.arrivals.size > 0
+  proved require every arrival in previous.arrivals {
+    arrival.fits(@centers.size, @samples.size, limit)
+  }
+
+  claim result.fits(@centers.size, @samples.size, limit + costs.most_per_letter)
+
   var best = List.filled(@samples.size, impossible)
-  for origin in previous {
+  for done, origin in previous.arrivals {
+    invariant is_row(
+      best,
+      @samples.size,
+      if done == 0 { impossible } else { limit + costs.wrong_key },
+    )
+
     if origin.key == key {
       // Another letter from the same key takes no movement, so the path says nothing about it.
-      for at, cost in origin.costs { best[at] = min(best[at], cost) }
+      for at, cost in origin.costs {
+        invariant is_row(best, @samples.size, impossible)
+        invariant every earlier in 0..at { best[earlier] <= limit }
+
+        best[at] = min(best[at], cost)
+      }
+
       continue
     }
 
@@ -116,6 +202,9 @@ fn Swipe.continue_to(edit self, key: Int, previous: [Arrival]) -> Arrival {
     touches = @touches[key]
     var on_the_way = impossible
     for at, cost in origin.costs {
+      invariant 0 <= on_the_way <= impossible and is_row(best, @samples.size, impossible)
+      invariant every earlier in 0..at { best[earlier] <= limit + costs.wrong_key }
+
       on_the_way = min(on_the_way + steps[at], cost)
       best[at] = min(best[at], on_the_way + touches[at])
     }
@@ -126,6 +215,8 @@ fn Swipe.continue_to(edit self, key: Int, previous: [Arrival]) -> Arrival {
 
 // Returns the cost of the step that leads to each sample, on the way from one key to another.
 fn leg_costs(samples: [Point], origin: Point, target: Point) -> List<Cost> {
+  claim is_row(result, samples.size, costs.worst_step)
+
   List.filled_by(samples.size, at => {
     if at == 0 { 0 } else { costs.of_step(samples[at - 1], samples[at], origin, target) }
   })
@@ -133,7 +224,11 @@ fn leg_costs(samples: [Point], origin: Point, target: Point) -> List<Cost> {
 
 // Prefixes of one size may have come different distances. To compare them fairly, each is charged
 // for the steps that it has left.
-fn Trace.new(node: NodeId, take arrivals: List<Arrival>, best_word: Cost) -> Trace {
+fn Trace.new(node: NodeId, take arrivals: List<Arrival>, best_word: WordCost) -> Trace {
+  proved require every arrival in arrivals { is_row(arrival.costs, arrival.costs.size, impossible) }
+
+  claim result.node == node and identical(result.arrivals, old arrivals)
+
   var best = impossible
   for arrival in arrivals {
     for at, cost in arrival.costs {
@@ -146,12 +241,12 @@ fn Trace.new(node: NodeId, take arrivals: List<Arrival>, best_word: Cost) -> Tra
 
 // The cost of the whole path, if the prefix's last letter is where it ends.
 fn Trace.cost_of_ending(self) -> Cost {
-  @arrivals.map(arrival => arrival.costs[arrival.costs.size - 1]).min()
-    else panic("every letter has a key")
-}
+  proved require @arrivals.size > 0
+  proved require every arrival in @arrivals {
+    arrival.costs.size > 0 and is_row(arrival.costs, arrival.costs.size, beams.cost_limit(@node))
+  }
 
-fn keep_best(edit traces: List<Trace>, width: Width) {
-  if traces.size <= width { return }
-  sorted.select_nth(edit traces, width, (a, b) => (a.outlook, a.node) < (b.outlook, b.node))
-  traces.truncate(width)
+  claim 0 <= result <= beams.cost_limit(@node)
+
+  @arrivals.map(arrival => arrival.costs[arrival.costs.size - 1]).min() else never
 }
