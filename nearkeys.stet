@@ -2,6 +2,9 @@
 
 pub module
 
+// A panic would end the caller's program, so each index and sum here and in src/ has to be proved.
+must only panic explicitly
+
 import ./src/alphabet { Alphabet, Letter }
 import ./src/beam as beams { Hypothesis }
 import ./src/costs { Cost }
@@ -79,6 +82,7 @@ pub type Decoder {
   claim @offsets.size == @layout.keys.size
   claim every step in @steps { step.beam.size <= @options.beam_width }
   claim every step in @steps { step.literal_keys.all(key => 0 <= key < @layout.keys.size) }
+  claim every step in @steps { is_finite(step.input) }
   // Every number that stands for a key, a letter, a word or a prefix is in range.
   claim @alphabet.fits(@layout.keys.size) and @tree.value.fits(@alphabet.keys.size)
   claim @tree.word_costs.size == @vocabulary.words.size
@@ -120,6 +124,7 @@ pub fn typable_words(layout: Layout, words: [Word]) -> List<Word> {
 
 // Adds one letter, from any key near the point.
 pub fn Decoder.tap(edit self, point: Point) fails InputError {
+  claim never panics
   claim fails == not point.is_finite()
   claim if fails { identical(self, old self) }
   claim if succeeds {
@@ -136,6 +141,7 @@ pub fn Decoder.tap(edit self, point: Point) fails InputError {
 // Adds one letter, which is certain to be on this key, as with a remote control or a switch. `key`
 // is a position in `layout.keys`.
 pub fn Decoder.press(edit self, key: Int) fails InputError {
+  claim never panics
   claim succeeds == (0 <= key < @layout.keys.size)
   claim if fails { identical(self, old self) }
   claim if succeeds { @literal_keys() == (old self).literal_keys() + [key] }
@@ -149,6 +155,7 @@ pub fn Decoder.press(edit self, key: Int) fails InputError {
 // Adds one or more letters, whose keys the path passes in order. `path` runs from where the finger
 // came down to where it was lifted, at any sampling rate.
 pub fn Decoder.swipe(edit self, path: [Point]) fails InputError {
+  claim never panics except [stroke.too_many_samples]
   claim if fails { identical(self, old self) }
 
   // It reads as the drawn keys under its samples, once for each visit.
@@ -171,10 +178,18 @@ pub fn Decoder.swipe(edit self, path: [Point]) fails InputError {
 }
 
 // Takes back the last input, and returns it. Returns none if nothing has been typed.
-pub fn Decoder.undo(edit self) -> ignorable Input? { (try @steps.pop()).input }
+pub fn Decoder.undo(edit self) -> ignorable Input? {
+  claim never panics
+
+  (try @steps.pop()).input
+}
 
 // Abandons the word, and learns nothing from it.
-pub fn Decoder.clear(edit self) { @steps.clear() }
+pub fn Decoder.clear(edit self) {
+  claim never panics
+
+  @steps.clear()
+}
 
 // Ends the word, and learns from it. `word` is what the person chose, which may be a suggestion or
 // the literal reading, and isn't added to the vocabulary. Returns how many touches were learned
@@ -182,6 +197,7 @@ pub fn Decoder.clear(edit self) { @steps.clear() }
 pub fn Decoder.confirm(edit self, word: Str) -> ignorable Int {
   spec typed = old @steps
 
+  claim never panics
   claim @literal_keys().is_empty()
 
   // It only learns from a tap or a swipe's start, and never from one that follows a swipe.
@@ -215,15 +231,17 @@ pub fn Decoder.confirm(edit self, word: Str) -> ignorable Int {
 
 // A letter that's on several keys is taken to have been aimed at the nearest.
 fn Decoder.learn(edit self, letter: Letter, point: Point) -> Bool {
+  proved require letter < @alphabet.keys.size, point.is_finite()
+
   keys = @learned_keys()
-  meant = @alphabet.keys[letter].min_by(key => costs.of_touch(keys[key], point))
-    else panic("every letter has a key")
+  meant = @alphabet.keys[letter].min_by(key => costs.of_touch(keys[key], point)) else never
   habits.learn(edit @offsets, @layout.keys, meant, point)
 }
 
 // Replaces what's been learned with the `offsets` of an earlier decoder that had the same keys in
 // the same order, at any size. Inputs that have already been entered keep their scores.
 pub fn Decoder.restore_offsets(edit self, offsets: [Offset]) fails WrongKeyCount {
+  claim never panics
   claim succeeds == (offsets.size == @layout.keys.size)
   claim if succeeds { identical(@offsets[..], offsets) } else { identical(self, old self) }
 
@@ -236,6 +254,7 @@ pub fn Decoder.restore_offsets(edit self, offsets: [Offset]) fails WrongKeyCount
 
 // Returns the keys as input is scored against them, each centered on where this person lands.
 pub fn Decoder.learned_keys(self) -> List<Key> {
+  claim never panics
   claim result.size == @layout.keys.size
   claim every number, key in @layout.keys { key.contains(result[number].center) }
 
@@ -244,6 +263,7 @@ pub fn Decoder.learned_keys(self) -> List<Key> {
 
 // Returns up to `count` words, best first. Asking for more only adds to the end of the list.
 pub fn Decoder.suggestions(self, count: Size) -> List<Suggestion> {
+  claim never panics
   claim result.size <= count
   claim every suggestion in result { is_listed(suggestion.word, @vocabulary.words) }
 
@@ -264,10 +284,15 @@ pub fn Decoder.suggestions(self, count: Size) -> List<Suggestion> {
 }
 
 // Returns the numbers of the keys that were touched, as they're drawn and with no guessing.
-pub fn Decoder.literal_keys(self) -> List<Int> { @steps.flat_map(step => step.literal_keys) }
+pub fn Decoder.literal_keys(self) -> List<Int> {
+  claim never panics
+
+  @steps.flat_map(step => step.literal_keys)
+}
 
 // Returns the first letter of each of `literal_keys`, whether or not they make a word.
 pub fn Decoder.literal(self) -> Text {
+  claim never panics
   claim result == @layout.reading(@steps.flat_map(step => step.literal_keys))
 
   var text = ""
@@ -286,5 +311,13 @@ spec fn begins_at(input: Input, touch: Point) -> Bool {
     :tap(point) => identical(point, touch)
     :press(_) => false
     :swipe(path) => path.size > 0 and identical(path[0], touch)
+  }
+}
+
+spec fn is_finite(input: Input) -> Bool {
+  match input {
+    :tap(point) => point.is_finite()
+    :press(_) => true
+    :swipe(path) => path.size > 0 and path.all(point => point.is_finite())
   }
 }

@@ -1,7 +1,5 @@
 // The letters that a layout can type, and how a word is spelled with them.
 
-must only panic explicitly
-
 import text_search
 import unicode
 import ./layout { Layout }

@@ -1,7 +1,5 @@
 // A bounded set of guesses at which prefix has been typed so far.
 
-must only panic explicitly
-
 import ./costs { Cost }
 import ./prefix_tree { NodeId, PrefixTree }
 

@@ -23,6 +23,8 @@ pub data Offset { x: F64 = 0.0, y: F64 = 0.0 }
 pub Offset is Json
 
 fn Offset.moved(self, across: F64, down: F64) -> Offset {
+  proved require not across.is_nan(), not down.is_nan()
+
   Offset {
     x: (@x + across).clamp(-max_offset, max_offset),
     y: (@y + down).clamp(-max_offset, max_offset),
@@ -47,6 +49,7 @@ pub fn Offset.apply(self, key: Key) -> Key {
 // Learns that a touch at `point` was meant for key number `meant`. Returns false if it was a slip.
 pub fn learn(edit offsets: [Offset], keys: [Key], meant: Int, point: Point) -> Bool {
   proved require 0 <= meant < keys.size, offsets.size == keys.size, keys[meant].has_area()
+  proved require point.is_finite()
 
   // A slip is a touch that's over one key from its target's learned center, and it moves nothing.
   spec miss = (old offsets)[meant].apply(keys[meant]).miss(point)

@@ -1,7 +1,5 @@
 // A vocabulary's spellings, as a tree with a node for each prefix.
 
-must only panic explicitly
-
 import ./alphabet { Alphabet, Letter }
 import ./costs { WordCost }
 import ./vocabulary { Vocabulary, VocabularyError }

@@ -1,7 +1,5 @@
 // Turns a beam into ranked words.
 
-must only panic explicitly
-
 import ./beam { Hypothesis, is_sound }
 import ./costs { Cost }
 import ./prefix_tree { NodeId, PrefixTree, Rank }

@@ -4,8 +4,6 @@
 // last with the last, and the others in order between them. A letter costs what a tap at its sample
 // would. Each step between two letters costs more as it strays from the line between their keys.
 
-must only panic explicitly
-
 import ./alphabet { Alphabet }
 import ./beam as beams { Hypothesis, Width }
 import ./costs { Cost, WordCost }
