@@ -6,7 +6,7 @@ import ./vocabulary { Vocabulary, VocabularyError }
 
 pub type NodeId = index of PrefixTree.nodes
 
-// A word's position in its vocabulary. A lower rank never costs more.
+// A word's position in its vocabulary. A lower rank never weighs less.
 pub type Rank = u32
 
 // The positions from `start` up to but not including `end`.
@@ -32,6 +32,13 @@ pub type PrefixTree {
   claim every node in @nodes { node.children.end <= @nodes.size }
   // A node's children come after it, so no path goes in a circle.
   claim every at, node in @nodes { node.children.end == 0 or at < node.children.start }
+  // Nothing below a node is cheaper than its `best_cost`.
+  claim every node in @nodes {
+    every at in node.words.start..node.words.end { node.best_cost <= @word_costs[@ranks[at]] }
+  }
+  claim every node in @nodes {
+    every at in node.children.start..node.children.end { node.best_cost <= @nodes[at].best_cost }
+  }
 
 pub fn PrefixTree.new(vocabulary: Vocabulary, alphabet: Alphabet) -> PrefixTree
     fails VocabularyError {
@@ -70,8 +77,18 @@ pub fn PrefixTree.new(vocabulary: Vocabulary, alphabet: Alphabet) -> PrefixTree
 fn PrefixTree.add_node(edit self, letter: Letter, words: Span) {
   proved require words.start < words.end <= @ranks.size
 
-  best_rank = @ranks[words.start..words.end].min() else never
-  @nodes.push(Node { letter, best_rank, best_cost: @word_costs[best_rank], words })
+  claim @nodes.size == old @nodes.size + 1 and @nodes[..old @nodes.size] == old @nodes
+  claim @nodes[old @nodes.size].letter == letter and @nodes[old @nodes.size].words == words
+  claim any at in words.start..words.end {
+    @nodes[old @nodes.size].best_cost == @word_costs[@ranks[at]]
+  }
+
+  ranks = @ranks[words.start..words.end]
+  best_rank = ranks.min() else never
+
+  // This doesn't rely on `ln` keeping the weights' order, which it doesn't promise.
+  cheapest = ranks.min_by(rank => @word_costs[rank]) else never
+  @nodes.push(Node { letter, best_rank, best_cost: @word_costs[cheapest], words })
 }
 
 // Moves a node's longer words to new children, by their next letter.
@@ -90,7 +107,13 @@ fn PrefixTree.branch(edit self, node: Int, depth: Int, spellings: [List<Letter>]
   @nodes[node].words = run
 
   first_child = position(@nodes.size)
+  spec least = @nodes[node].best_cost
   while run.end < all.end {
+    invariant all.start <= run.end
+      and first_child <= @nodes.size
+      and @nodes[node].best_cost == least
+    invariant every at in first_child..@nodes.size { least <= @nodes[at].best_cost }
+
     letter = spellings[@ranks[run.end]].get(depth)
       else panic("a spelling sorts before the longer ones that it begins")
     run = @leading(
@@ -133,4 +156,38 @@ pub fn PrefixTree.words_at(self, node: NodeId) -> [Rank] {
 // Whether all of its letters are in an alphabet of this size.
 pub spec fn PrefixTree.fits(self, letter_count: Int) -> Bool {
   every at in 1..@nodes.size { @nodes[at].letter < letter_count }
+}
+
+// Whether a word is filed under just this prefix.
+pub spec fn PrefixTree.ends_at(self, node: Int, rank: Rank) -> Bool {
+  0 <= node < @nodes.size
+    and rank < @word_costs.size
+    and any at in @nodes[node].words.start..@nodes[node].words.end { @ranks[at] == rank }
+}
+
+// Whether a word is filed under a longer prefix that begins with this one.
+pub spec fn PrefixTree.ends_below(self, node: Int, rank: Rank) -> Bool {
+  decreases max(@nodes.size - node, 0)
+
+  0 <= node < @nodes.size
+    and rank < @word_costs.size
+    and any child in @nodes[node].children.start..@nodes[node].children.end {
+      @ends_at(child, rank) or @ends_below(child, rank)
+    }
+}
+
+pub proof fn best_cost_is_least(tree: PrefixTree, node: Int, rank: Rank) {
+  require tree.ends_at(node, rank) or tree.ends_below(node, rank)
+  decreases max(tree.nodes.size - node, 0)
+
+  claim tree.nodes[node].best_cost <= tree.word_costs[rank]
+
+  children = tree.nodes[node].children
+  prove every child in children.start..children.end {
+    if tree.ends_at(child, rank) or tree.ends_below(child, rank) {
+      tree.nodes[child].best_cost <= tree.word_costs[rank]
+    }
+  } by {
+    best_cost_is_least(tree, child, rank)
+  }
 }
