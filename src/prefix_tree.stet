@@ -149,6 +149,9 @@ pub inline fn PrefixTree.each_child(self, parent: NodeId, visit: fn(NodeId, Node
 pub fn PrefixTree.words_at(self, node: NodeId) -> [Rank] {
   proved require Int(node) < @nodes.size
 
+  claim every rank in result { rank < @word_costs.size }
+  claim every rank: Rank { result.has(rank) == @ends_at(Int(node), rank) }
+
   words = @nodes[node].words
   @ranks[words.start..words.end]
 }

@@ -22,10 +22,59 @@ pub fn best_matches(
   claim result.size <= count
   claim every found in result { found.rank < tree.word_costs.size and found.cost >= 0 }
   claim are_distinct(result)
+  claim are_in_order(result)
+  claim every found in result { is_candidate(found, beam, tree, completes) }
+
+  // A word is only left out if the list is full of words that cost no more.
+  claim every other: Match {
+    if is_candidate(other, beam, tree, completes) {
+      has_word(result, other) or (result.size == count and come_before(result, other))
+    }
+  }
+
+  var leads = first_leads(beam, tree, completes)
+  var matches = List<Match>(), seen = Set<Rank>()
+  while matches.size < count and next_match(edit leads, tree) is some(next) {
+    invariant are_sound(leads.items(), tree)
+    invariant every rank: Rank {
+      seen.has(rank) == any found in matches { found.rank == rank }
+    }
+
+    invariant every found in matches { found.rank < tree.word_costs.size and found.cost >= 0 }
+    invariant are_distinct(matches) and are_in_order(matches)
+    invariant every found in matches { is_candidate(found, beam, tree, completes) }
+    invariant every other: Match {
+      if is_pending(other, leads.items(), tree) {
+        is_candidate(other, beam, tree, completes) and come_before(matches, other)
+      }
+    }
+
+    invariant every other: Match {
+      if is_candidate(other, beam, tree, completes) {
+        is_pending(other, leads.items(), tree) or has_word(matches, other)
+      }
+    }
+
+    if seen.add(next.rank) { matches.push(next) }
+  }
+
+  matches
+}
+
+fn first_leads(beam: [Hypothesis], tree: PrefixTree, completes: Bool) -> Heap<Lead> {
+  proved require is_sound(beam, tree)
+
+  claim are_sound(result.items(), tree)
+  claim every it: Match {
+    is_pending(it, result.items(), tree) == is_candidate(it, beam, tree, completes)
+  }
 
   var leads = Heap<Lead>()
-  for hypothesis in beam {
+  for done, hypothesis in beam {
     invariant are_sound(leads.items(), tree)
+    invariant every it: Match {
+      is_pending(it, leads.items(), tree) == is_candidate(it, beam[..done], tree, completes)
+    }
 
     add_words(edit leads, tree, hypothesis.node, hypothesis.cost, is_completion: false)
     if completes {
@@ -33,23 +82,77 @@ pub fn best_matches(
     }
   }
 
-  var matches = List<Match>(), seen = Set<Rank>()
-  while matches.size < count and leads.pop(is_better) is some(lead) {
-    invariant every found in matches { seen.has(found.rank) }
-    invariant are_distinct(matches)
-    invariant are_sound(leads.items(), tree)
-    invariant every found in matches { found.rank < tree.word_costs.size and found.cost >= 0 }
+  leads
+}
 
-    if lead.subtree is some(node) {
-      input_cost = lead.best.cost - tree.nodes[node].best_cost
-      add_words(edit leads, tree, node, input_cost, is_completion: true)
-      add_children(edit leads, tree, node, input_cost)
-    } else if seen.add(lead.best.rank) {
-      matches.push(lead.best)
+// Removes and returns the cheapest match that the leads stand for.
+fn next_match(edit leads: Heap<Lead>, tree: PrefixTree) -> Match? {
+  spec given = (old leads).items()
+
+  proved require are_sound(leads.items(), tree)
+
+  claim are_sound(leads.items(), tree)
+  claim if result is none { leads.size == 0 }
+  claim if result is some(next) {
+    next.rank < tree.word_costs.size and next.cost >= 0 and is_pending(next, given, tree)
+  }
+
+  claim every it: Match {
+    is_pending(it, given, tree) == (is_pending(it, leads.items(), tree) or result == it)
+  }
+
+  claim every it: Match {
+    if result is some(next) and is_pending(it, given, tree) { next.cost <= it.cost }
+  }
+
+  while next_lead(edit leads, tree) is some(lead) {
+    invariant are_sound(leads.items(), tree)
+    invariant every it: Match {
+      is_pending(it, leads.items(), tree) == is_pending(it, given, tree)
+    }
+
+    node = lead.subtree else return lead.best
+    input_cost = lead.best.cost - tree.nodes[node].best_cost
+    add_words(edit leads, tree, node, input_cost, is_completion: true)
+    add_children(edit leads, tree, node, input_cost)
+  }
+
+  none
+}
+
+fn next_lead(edit leads: Heap<Lead>, tree: PrefixTree) -> Lead? {
+  spec given = (old leads).items()
+
+  proved require are_sound(leads.items(), tree)
+
+  claim are_sound(leads.items(), tree)
+  claim if result is some(lead) { lead.is_sound(tree) } else { given.size == 0 and leads.size == 0 }
+  claim if result is some(lead) {
+    every it: Match {
+      is_pending(it, given, tree)
+        == (is_pending(it, leads.items(), tree) or lead.stands_for(it, tree))
     }
   }
 
-  matches
+  claim if result is some(lead) {
+    every it: Match {
+      if is_pending(it, given, tree) { lead.best.cost <= it.cost }
+    }
+  }
+
+  leads.pop(is_better)
+}
+
+fn add_lead(edit leads: Heap<Lead>, tree: PrefixTree, lead: Lead) {
+  proved require are_sound(leads.items(), tree), lead.is_sound(tree)
+
+  claim are_sound(leads.items(), tree)
+  claim every it: Match {
+    is_pending(it, leads.items(), tree)
+      == (is_pending(it, (old leads).items(), tree) or lead.stands_for(it, tree))
+  }
+
+  leads.push(lead, is_better)
 }
 
 fn add_words(
@@ -59,30 +162,50 @@ fn add_words(
   input_cost: Cost,
   is_completion: Bool,
 ) {
+  spec given = (old leads).items()
+
   proved require Int(node) < tree.nodes.size, 0 <= input_cost <= most_input_cost
   proved require are_sound(leads.items(), tree)
 
   claim are_sound(leads.items(), tree)
+  claim every it: Match {
+    is_pending(it, leads.items(), tree)
+      == (is_pending(it, given, tree)
+        or (tree.ends_at(Int(node), it.rank) and it.is_priced(input_cost, is_completion, tree)))
+  }
 
-  for rank in tree.words_at(node) {
+  ranks = tree.words_at(node)
+  for done, rank in ranks {
     invariant are_sound(leads.items(), tree)
+    invariant every it: Match {
+      is_pending(it, leads.items(), tree)
+        == (is_pending(it, given, tree)
+          or (ranks[..done].has(it.rank) and it.is_priced(input_cost, is_completion, tree)))
+    }
 
     best = Match { cost: input_cost + tree.word_costs[rank], rank, is_completion }
-    leads.push(Lead { best, subtree: none }, is_better)
+    add_lead(edit leads, tree, Lead { best, subtree: none })
   }
 }
 
 fn add_children(edit leads: Heap<Lead>, tree: PrefixTree, parent: NodeId, input_cost: Cost) {
+  spec given = (old leads).items()
+
   proved require Int(parent) < tree.nodes.size, 0 <= input_cost <= most_input_cost
   proved require are_sound(leads.items(), tree)
 
   claim are_sound(leads.items(), tree)
+  claim every it: Match {
+    is_pending(it, leads.items(), tree)
+      == (is_pending(it, given, tree)
+        or (tree.ends_below(Int(parent), it.rank) and it.is_priced(input_cost, true, tree)))
+  }
 
   tree.each_child(parent, (node, child) => {
     invariant are_sound(leads.items(), tree)
 
     best = Match { cost: input_cost + child.best_cost, rank: child.best_rank, is_completion: true }
-    leads.push(Lead { best, subtree: node }, is_better)
+    add_lead(edit leads, tree, Lead { best, subtree: node })
   })
 }
 
@@ -91,22 +214,69 @@ fn is_better(a: Lead, b: Lead) -> Bool {
     < (b.best.cost, b.best.rank, b.best.is_completion)
 }
 
+// Whether a match is a word that the beam has spelled or begun, at what it costs that way.
+pub spec fn is_candidate(it: Match, beam: [Hypothesis], tree: PrefixTree, completes: Bool) -> Bool {
+  any prefix in beam {
+    (tree.ends_at(Int(prefix.node), it.rank) and it.is_priced(prefix.cost, false, tree))
+      or (completes
+        and tree.ends_below(Int(prefix.node), it.rank)
+        and it.is_priced(prefix.cost + costs.completion, true, tree))
+  }
+}
+
+spec fn Match.is_priced(self, input_cost: Int, is_completion: Bool, tree: PrefixTree) -> Bool {
+  @rank < tree.word_costs.size
+    and @cost == input_cost + tree.word_costs[@rank]
+    and @is_completion == is_completion
+}
+
 pub spec fn are_distinct(matches: [Match]) -> Bool {
   every later in 0..matches.size {
     every earlier in 0..later { matches[earlier].rank != matches[later].rank }
   }
 }
 
+pub spec fn are_in_order(matches: [Match]) -> Bool {
+  every at in 1..matches.size { matches[at - 1].cost <= matches[at].cost }
+}
+
+// Whether the matches have the same word as `other`, at no greater cost.
+pub spec fn has_word(matches: [Match], other: Match) -> Bool {
+  any found in matches { found.rank == other.rank and found.cost <= other.cost }
+}
+
+pub spec fn come_before(matches: [Match], other: Match) -> Bool {
+  every found in matches { found.cost <= other.cost }
+}
+
+spec fn is_pending(it: Match, leads: [Lead], tree: PrefixTree) -> Bool {
+  opaque
+
+  any lead in leads { lead.stands_for(it, tree) }
+}
+
+spec fn Lead.stands_for(self, it: Match, tree: PrefixTree) -> Bool {
+  claim if result { @best.cost <= it.cost }
+
+  node = @subtree else return it == @best
+  if not (tree.ends_at(Int(node), it.rank) or tree.ends_below(Int(node), it.rank)) { return false }
+  proof prefix_tree.best_cost_is_least(tree, Int(node), it.rank)
+  it.is_priced(@best.cost - tree.nodes[node].best_cost, true, tree)
+}
+
 // More than any hypothesis costs, with room for a word's cost to be added.
 const most_input_cost: Cost = 1 << 61
 
 spec fn are_sound(leads: [Lead], tree: PrefixTree) -> Bool {
-  every lead in leads {
-    if lead.subtree is some(node) {
-      Int(node) < tree.nodes.size
-        and 0 <= lead.best.cost - tree.nodes[node].best_cost <= most_input_cost
-    } else {
-      lead.best.rank < tree.word_costs.size and lead.best.cost >= 0
-    }
+  opaque
+
+  is_heap(leads, is_better) and every lead in leads { lead.is_sound(tree) }
+}
+
+spec fn Lead.is_sound(self, tree: PrefixTree) -> Bool {
+  if @subtree is some(node) {
+    Int(node) < tree.nodes.size and 0 <= @best.cost - tree.nodes[node].best_cost <= most_input_cost
+  } else {
+    @best.rank < tree.word_costs.size and @best.cost >= 0
   }
 }
