@@ -11,7 +11,7 @@ import ./src/costs { Cost }
 import ./src/habits
 import ./src/layout as layouts
 import ./src/prefix_tree { PrefixTree }
-import ./src/ranking
+import ./src/ranking { Match }
 import ./src/stroke { Scale }
 import ./src/swipe { Swipe }
 import ./src/vocabulary as vocabularies { Vocabulary, is_listed }
@@ -272,13 +272,39 @@ pub fn Decoder.suggestions(self, count: Size) -> List<Suggestion> {
     every earlier in 0..later { result[earlier].word != result[later].word }
   }
 
+  // The best comes first.
+  claim every at in 1..result.size { result[at - 1].score >= result[at].score }
+
+  // Each one is a word that the beam keeps, scored by its fit and its weight.
+  claim every suggestion in result {
+    any kept: Match { @keeps(kept) and @is_shown_as(kept, suggestion) }
+  }
+
+  // A word that the beam keeps is only left out if the list is full of words that score as well.
+  claim every kept: Match {
+    if @keeps(kept) {
+      result.any(
+        it => it.word == @vocabulary.words[kept.rank].text and it.score >= costs.score(kept.cost)
+      ) or (result.size == count and result.all(it => it.score >= costs.score(kept.cost)))
+    }
+  }
+
   step = @steps.last() else return []
 
   // A finger that's lifted has reached the end of its word.
   completes = @options.completes_words and step.input is not :swipe(_)
-  ranking.best_matches(step.beam, @tree.value, count, completes).map(found => Suggestion {
+  matches = ranking.best_matches(step.beam, @tree.value, count, completes)
+  prove every found in matches {
+    every other: Match {
+      if found.cost <= other.cost { costs.score(found.cost) >= costs.score(other.cost) }
+    }
+  } by {
+    costs.cheaper_scores_higher(found.cost, other.cost)
+  }
+
+  matches.map(found => Suggestion {
     word: @vocabulary.words[found.rank].text,
-    score: F64(-found.cost) / costs.unit,
+    score: costs.score(found.cost),
     is_completion: found.is_completion,
   })
 }
@@ -304,6 +330,23 @@ fn Decoder.beam(self) -> List<Hypothesis> { @steps.last()?.beam else beams.start
 
 pub spec fn Decoder.knows_only(self, words: [Word]) -> Bool {
   every word in @vocabulary.words { is_listed(word.text, words) }
+}
+
+// Whether the beam has spelled a word, or begun one that may be completed, at this cost.
+spec fn Decoder.keeps(self, it: Match) -> Bool {
+  step = @steps.last() else return false
+  completes = @options.completes_words and step.input is :tap(_) | :press(_)
+  it.rank < @vocabulary.words.size
+    and it.cost >= 0
+    and ranking.is_candidate(it, step.beam, @tree.value, completes)
+}
+
+spec fn Decoder.is_shown_as(self, it: Match, suggestion: Suggestion) -> Bool {
+  it.rank < @vocabulary.words.size
+    and it.cost >= 0
+    and suggestion.word == @vocabulary.words[it.rank].text
+    and identical(suggestion.score, costs.score(it.cost))
+    and suggestion.is_completion == it.is_completion
 }
 
 spec fn begins_at(input: Input, touch: Point) -> Bool {

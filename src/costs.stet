@@ -71,6 +71,19 @@ pub fn of_weight(weight: F64, heaviest: F64) -> WordCost {
     else panic("weights are finite, above 0 and at most the heaviest")
 }
 
+// What a caller is shown: a natural logarithm, where higher is better.
+pub fn score(cost: Cost) -> F64 {
+  require cost >= 0
+
+  F64(-cost) / unit
+}
+
+pub proof fn cheaper_scores_higher(cheaper: Cost, dearer: Cost) {
+  require 0 <= cheaper <= dearer
+
+  claim 0.0 >= score(cheaper) >= score(dearer)
+}
+
 // The limit also stands for a distance that was too large to work out.
 fn at_most(logarithm: F64, limit: Cost) -> Cost {
   require limit >= 0
