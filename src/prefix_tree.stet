@@ -1,5 +1,7 @@
 // A vocabulary's spellings, as a tree with a node for each prefix.
 
+part proofs/prefix_tree
+
 import ./alphabet { Alphabet, Letter }
 import ./costs { WordCost }
 import ./vocabulary { Vocabulary, VocabularyError }
@@ -48,8 +50,7 @@ pub fn PrefixTree.new(vocabulary: Vocabulary, alphabet: Alphabet) -> PrefixTree
   words = vocabulary.words
   spellings =
     words.map(word => alphabet.spell(word.text) else fail VocabularyError.cannot_type(word.text))
-  var ranks = List.filled_by(words.size, rank => position(rank))
-  ranks.sort_with((a, b) => spellings[a] < spellings[b])
+  ranks = by_spelling(spellings)
   word_costs = words.map(word => costs.of_weight(word.weight, words[0].weight))
 
   var tree = PrefixTree { nodes: [], ranks, word_costs }
@@ -59,10 +60,22 @@ pub fn PrefixTree.new(vocabulary: Vocabulary, alphabet: Alphabet) -> PrefixTree
   for depth in 0..=(spellings.map(spelling => spelling.size).max() else 0) {
     invariant tree.word_costs.size == spellings.size and tree.fits(alphabet.keys.size)
 
+    invariant are_sorted(tree.ranks, spellings) and 0 <= level_start <= tree.nodes.size
+    invariant every at in level_start..tree.nodes.size {
+      begin_alike(tree.ranks, tree.nodes[at].words, depth, spellings)
+    }
+
     level_end = tree.nodes.size
     for node in level_start..level_end {
       invariant tree.word_costs.size == spellings.size and tree.fits(alphabet.keys.size)
-      invariant level_end <= tree.nodes.size
+      invariant level_end <= tree.nodes.size and are_sorted(tree.ranks, spellings)
+      invariant every at in node..level_end {
+        begin_alike(tree.ranks, tree.nodes[at].words, depth, spellings)
+      }
+
+      invariant every at in level_end..tree.nodes.size {
+        begin_alike(tree.ranks, tree.nodes[at].words, depth + 1, spellings)
+      }
 
       tree.branch(node, depth, spellings)
     }
@@ -71,6 +84,15 @@ pub fn PrefixTree.new(vocabulary: Vocabulary, alphabet: Alphabet) -> PrefixTree
   }
 
   tree
+}
+
+fn by_spelling(spellings: [List<Letter>]) -> List<Rank> {
+  claim result.size == spellings.size and result.all(rank => rank < spellings.size)
+  claim are_sorted(result, spellings)
+
+  var ranks = List.filled_by(spellings.size, rank => position(rank))
+  ranks.sort_with((a, b) => spellings[a] < spellings[b])
+  ranks
 }
 
 // A new node holds every word that begins with its prefix, until it's branched.
@@ -94,8 +116,15 @@ fn PrefixTree.add_node(edit self, letter: Letter, words: Span) {
 // Moves a node's longer words to new children, by their next letter.
 fn PrefixTree.branch(edit self, node: Int, depth: Int, spellings: [List<Letter>]) {
   proved require 0 <= node < @nodes.size, spellings.size == @word_costs.size
+  proved require are_sorted(@ranks, spellings), depth >= 0
+  proved require begin_alike(@ranks, @nodes[node].words, depth, spellings)
 
   claim @nodes.size >= old @nodes.size
+  claim every at in node + 1..old @nodes.size { @nodes[at] == (old @nodes)[at] }
+  claim every at in old @nodes.size..@nodes.size {
+    begin_alike(@ranks, @nodes[at].words, depth + 1, spellings)
+  }
+
   claim every count: Size {
     if (old self).fits(count) and spellings.all(spelling => spelling.all(it => it < count)) {
       @fits(count)
@@ -103,6 +132,7 @@ fn PrefixTree.branch(edit self, node: Int, depth: Int, spellings: [List<Letter>]
   }
 
   all = @nodes[node].words
+  proof next_letters_are_sorted(@ranks, all, depth, spellings)
   var run = @leading(all, rank => spellings[rank].size == depth)
   @nodes[node].words = run
 
@@ -113,13 +143,15 @@ fn PrefixTree.branch(edit self, node: Int, depth: Int, spellings: [List<Letter>]
       and first_child <= @nodes.size
       and @nodes[node].best_cost == least
     invariant every at in first_child..@nodes.size { least <= @nodes[at].best_cost }
+    invariant every at in node + 1..first_child { @nodes[at] == (old @nodes)[at] }
+    invariant every at in run.end..all.end { spellings[@ranks[at]].size > depth }
+    invariant every at in first_child..@nodes.size {
+      begin_alike(@ranks, @nodes[at].words, depth + 1, spellings)
+    }
 
-    letter = spellings[@ranks[run.end]].get(depth)
-      else panic("a spelling sorts before the longer ones that it begins")
-    run = @leading(
-      Span { start: run.end, end: all.end },
-      rank => spellings[rank].get(depth) == letter,
-    )
+    letter = spellings[@ranks[run.end]][depth]
+    run = @leading(Span { start: run.end, end: all.end }, rank => spellings[rank][depth] == letter)
+    proof run_begins_alike(@ranks, all, run, depth, spellings)
     @add_node(letter, run)
   }
 
