@@ -81,14 +81,20 @@ fn word_cost(word: Str, path: [Point]) -> F64 {
   best
 }
 
-test "a swipe's scores agree with the model" (x: Quarters, y: Quarters, moves: [Move?; 10]) {
-  texts = "a b c ab ad bb ca cb cd dc abc aca bcb cad cdd dba".words().list()
-  words = texts.map(text => Word { text, weight: F64(text.size) })
+fn walk(x: Quarters, y: Quarters, moves: [Move?]) -> List<Point> {
   var path: List<Point> = [Point { x: F64(x) / 4.0, y: F64(y) / 4.0 }]
   for move in moves.filter_map(it => it) {
     last = path[path.size - 1]
     path.push(Point { x: last.x + move.x / 4.0, y: last.y + move.y / 4.0 })
   }
+
+  path
+}
+
+test "a swipe's scores agree with the model" (x: Quarters, y: Quarters, moves: [Move?; 10]) {
+  texts = "a b c ab ad bb ca cb cd dc abc aca bcb cad cdd dba".words().list()
+  words = texts.map(text => Word { text, weight: F64(text.size) })
+  path = walk(x, y, moves)
 
   var decoder = Decoder(Layout.of_rows(["ab c", "d b"], 1.0, 1.0), words)
   decoder.swipe(path)
@@ -100,5 +106,53 @@ test "a swipe's scores agree with the model" (x: Quarters, y: Quarters, moves: [
 
     // The decoder rounds each of at most 14 terms to a thousandth.
     expect (found.score - expected).abs() < 0.00701
+  }
+}
+
+type KeyNumber = Int where 0 <= it <= 3
+type Gesture = tap(Quarters, Quarters) | press(KeyNumber) | swipe(Quarters, Quarters, [Move?; 4])
+
+// The cheapest way to share a word's letters among the gestures. Any left over cost `unfinished`.
+fn mixed_cost(word: Str, gestures: [Gesture], unfinished: F64) -> F64 {
+  gesture = gestures.first() else return if word.is_empty() { 0.0 } else { unfinished }
+  var best = F64.infinity()
+  for size in 1..=word.size {
+    rest = mixed_cost(word[size..], gestures[1..], unfinished)
+    best = min(best, gesture_cost(gesture, word[..size]) + rest)
+  }
+
+  best
+}
+
+fn gesture_cost(gesture: Gesture, letters: Str) -> F64 {
+  match gesture {
+    :swipe(x, y, moves) => word_cost(letters, walk(x, y, moves))
+    :tap(x, y) if letters.size == 1 => word_cost(letters, walk(x, y, []))
+    :press(key) if letters.size == 1 and keys[key].0.contains(letters) => 0.0
+    :tap(_, _) | :press(_) => F64.infinity()
+  }
+}
+
+test "a mix of taps, presses and swipes agrees with the model" (gestures: [Gesture; 3]) {
+  texts = "a b c ab ad bb ca cd dc abc aca bcb cad cdd dba abcd cabbd dacab".words().list()
+  words = texts.map(text => Word { text, weight: F64(text.size) })
+  var decoder = Decoder(Layout.of_rows(["ab c", "d b"], 1.0, 1.0), words)
+  for at, gesture in gestures {
+    match gesture {
+      :tap(x, y) => decoder.tap(walk(x, y, [])[0])
+      :press(key) => decoder.press(key)
+      :swipe(x, y, moves) => decoder.swipe(walk(x, y, moves))
+    }
+
+    actual = decoder.suggestions(99)
+    unfinished = if gesture is :swipe(_, _, _) { F64.infinity() } else { 4.0 }
+    for word in words {
+      expected = (word.weight / 5.0).ln() - mixed_cost(word.text, gestures[..at + 1], unfinished)
+      found = actual.filter(it => it.word == word.text)
+      expect found.size == Int(expected.is_finite())
+
+      // The decoder rounds each of at most 18 terms to a thousandth.
+      expect found.all(it => (it.score - expected).abs() < 0.00901)
+    }
   }
 }
