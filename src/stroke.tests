@@ -35,8 +35,9 @@ test "any finite path is refused, or keeps its ends in a bounded number of sampl
   expect samples.size <= 802 and samples[0] == path[0] and samples.last() == path.last()
 }
 
-test "one large key doesn't change the scale" {
+test "one large or small key doesn't change the scale" {
   var keys = copy Layout.of_rows(["a b c"], 2.0, 3.0).keys
-  keys[1].width = 50.0
+  keys[1].width = each(50.0, 0.1)
+  keys[1].height = each(3.0, 50.0, 0.1)
   expect Scale(Layout(keys)) == Scale { width: 2.0, height: 3.0 }
 }

@@ -65,6 +65,20 @@ test "a completion teaches only the letters that were tapped" {
   expect has_learned(decoder) and decoder.literal() == "" and decoder.undo() is none
 }
 
+test "one tap teaches, however long its completion is" {
+  var decoder = Decoder(qwerty(), even("keyboards"))
+  tap_out(edit decoder, "k", right: 1.0)
+  expect decoder.confirm("keyboards") == 1
+}
+
+test "a center stops at 0.35 of its key, and the others follow by a quarter" {
+  var decoder = Decoder(qwerty(), even("g"))
+  practice(edit decoder, "g", 6.0, -12.0)
+  expect offset_of(decoder, 'g') == Offset { x: 0.35, y: -0.35 }
+  other = offset_of(decoder, 'q')
+  expect (other.x - 0.0875).hypot(other.y + 0.0875) < 1e-12
+}
+
 test "nothing is learned from a word that doesn't fit the taps" {
   var decoder = Decoder(qwerty(), even("was"))
   tap_out(edit decoder, "was", right: 1.0)
@@ -141,6 +155,26 @@ test "of a letter's two keys, the one that was tapped learns most" {
   decoder.tap(Point { x: 3.9, y: 0.5 })
   expect decoder.confirm("a") == 1
   expect decoder.offsets[3].x > decoder.offsets[0].x
+}
+
+test "of a letter's two keys, the one with the nearer learned center was meant" {
+  var decoder = Decoder(Layout.of_rows(["a a"], 1.0, 1.0), even("a"))
+  decoder.restore_offsets([Offset { x: 0.3 }; 2])
+  decoder.tap(Point { x: 1.1, y: 0.5 })
+  expect decoder.confirm("a") == 1
+  expect decoder.offsets[0].x > decoder.offsets[1].x > 0.3
+}
+
+test "restoring offsets in the middle of a word leaves its suggestions alone" {
+  var decoder = Decoder(qwerty(), even("sit dot"))
+  tap_out(edit decoder, "si", right: 4.0)
+  before = decoder.suggestions(9)
+  decoder.restore_offsets([Offset { x: 0.3 }; 26])
+  expect before.size == 2 and decoder.suggestions(9) == before
+
+  tap_out(edit decoder, "t")
+  decoder.undo()
+  expect decoder.suggestions(9) == before
 }
 
 test "offsets can be saved as JSON, and restored on a keyboard of another size" {

@@ -1,4 +1,4 @@
-import nearkeys { Decoder, Layout }
+import nearkeys { Decoder, Layout, Options }
 import ./fixtures { even, keypad, offered, press_out, tap_out, weighted }
 
 test "presses give just the words that are on those keys, by weight" {
@@ -20,6 +20,20 @@ test "two switches are enough, in any alphabet" {
   var decoder = Decoder(Layout.of_rows(["абвгде нопрст"], 1.0, 1.0), even("да нет он"))
   press_out(edit decoder, "нет")
   expect offered(decoder, 9) == ["нет"] and decoder.literal() == "нан"
+}
+
+test "of prefixes that fit equally, a full beam keeps the heaviest" {
+  words = weighted([("a", 1.0), ("b", 3.0), ("c", 2.0)])
+  var decoder = Decoder(keypad(), words, Options { beam_width: 1 })
+  press_out(edit decoder, "a")
+  expect offered(decoder, 9) == ["b"]
+}
+
+test "the beam keeps 256 prefixes unless it's told otherwise" {
+  words = even(List.filled_by(512, number => number.to_radix(2, 9)).join(" "))
+  var decoder = Decoder(Layout.of_rows(["01"], 1.0, 1.0), words)
+  for _ in 0..9 { decoder.press(0) }
+  expect offered(decoder, 999).size == 256
 }
 
 test "a press of a key that isn't there is refused" {

@@ -78,6 +78,13 @@ test "a prefix that's over the beam's width partway through a swipe isn't follow
   expect offered(decoder, 9).has(best) == (beam_width == 2)
 }
 
+test "a full beam goes by weight as well as fit, partway through a swipe" {
+  var decoder =
+    Decoder(qwerty(), weighted([("qp", 1.0), ("wp", 1000.0)]), Options { beam_width: 1 })
+  swipe_out(edit decoder, "qp")
+  expect offered(decoder, 9) == ["wp"]
+}
+
 test "only the last input decides whether a word is completed" {
   var decoder = Decoder(qwerty(), even("swimming"))
   swipe_out(edit decoder, "swi")

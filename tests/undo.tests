@@ -1,5 +1,5 @@
 import nearkeys { Decoder, Options }
-import ./fixtures { even, offered, press_out, qwerty, tap_out }
+import ./fixtures { centers, even, offered, press_out, qwerty, tap_out }
 
 test "undoing a tap brings back the words that it pushed out of the beam" {
   var decoder = Decoder(qwerty(), even("cat cut cot vat"), Options { beam_width: 2 })
@@ -19,6 +19,13 @@ test "undoing recovers from a press that no word fits" {
   expect offered(decoder, 9) == []
   expect decoder.undo() == :press(0)
   expect offered(decoder, 9) == ["cat"]
+}
+
+test "undoing a swipe returns its whole path" {
+  var decoder = Decoder(qwerty(), even("cat"))
+  path = centers(qwerty(), "cat")
+  decoder.swipe(path)
+  expect decoder.undo() == :swipe(path)
 }
 
 test "there's nothing to undo after a word is cleared" {
