@@ -156,6 +156,10 @@ pub fn Decoder.press(edit self, key: Int) fails InputError {
 // came down to where it was lifted, at any sampling rate.
 pub fn Decoder.swipe(edit self, path: [Point]) fails InputError {
   claim never panics except [stroke.too_many_samples]
+  claim succeeds
+    == (path.size > 0
+      and path.all(point => point.is_finite())
+      and stroke.resample(path, Scale(@layout)) is not none)
   claim if fails { identical(self, old self) }
 
   // It reads as the drawn keys under its samples, once for each visit.

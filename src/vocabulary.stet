@@ -28,8 +28,14 @@ pub fn Vocabulary.new(given: [Word]) -> Vocabulary fails VocabularyError {
     every word in result.words { is_listed(word.text, given) }
   }
 
+  // No word is lost.
+  claim if succeeds {
+    every word in given { is_listed(word.text, result.words) }
+  }
+
   var totals = Map<Text, F64>()
-  for word in given {
+  for done, word in given {
+    invariant every earlier in given[..done] { totals.has(earlier.text) }
     invariant every text, _ in totals { is_listed(text, given) }
     invariant every _, weight in totals { weight.is_finite() }
 
