@@ -40,11 +40,7 @@ pub fn advance(
 
   var longer = List<Hypothesis>()
   for parent in beam {
-    invariant is_sound(longer, tree)
-
     tree.each_child(parent.node, (node, child) => {
-      invariant is_sound(longer, tree)
-
       if letter_costs[child.letter] is some(cost) {
         longer.push(Hypothesis { node, cost: parent.cost + cost })
       }

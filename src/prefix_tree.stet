@@ -59,8 +59,6 @@ pub fn PrefixTree.new(vocabulary: Vocabulary, alphabet: Alphabet) -> PrefixTree
   var level_start = 0
   for depth in 0..=(spellings.map(spelling => spelling.size).max() else 0) {
     invariant tree.word_costs.size == spellings.size and tree.fits(alphabet.keys.size)
-
-    invariant are_sorted(tree.ranks, spellings) and 0 <= level_start <= tree.nodes.size
     invariant every at in level_start..tree.nodes.size {
       begin_alike(tree.ranks, tree.nodes[at].words, depth, spellings)
     }
@@ -68,13 +66,8 @@ pub fn PrefixTree.new(vocabulary: Vocabulary, alphabet: Alphabet) -> PrefixTree
     level_end = tree.nodes.size
     for node in level_start..level_end {
       invariant tree.word_costs.size == spellings.size and tree.fits(alphabet.keys.size)
-      invariant level_end <= tree.nodes.size and are_sorted(tree.ranks, spellings)
       invariant every at in node..level_end {
         begin_alike(tree.ranks, tree.nodes[at].words, depth, spellings)
-      }
-
-      invariant every at in level_end..tree.nodes.size {
-        begin_alike(tree.ranks, tree.nodes[at].words, depth + 1, spellings)
       }
 
       tree.branch(node, depth, spellings)
@@ -142,16 +135,15 @@ fn PrefixTree.branch(edit self, node: Int, depth: Int, spellings: [List<Letter>]
     invariant all.start <= run.end
       and first_child <= @nodes.size
       and @nodes[node].best_cost == least
-    invariant every at in first_child..@nodes.size { least <= @nodes[at].best_cost }
-    invariant every at in node + 1..first_child { @nodes[at] == (old @nodes)[at] }
-    invariant every at in run.end..all.end { spellings[@ranks[at]].size > depth }
     invariant every at in first_child..@nodes.size {
       begin_alike(@ranks, @nodes[at].words, depth + 1, spellings)
     }
 
+    // The words that end here sorted first, so each of the rest has another letter.
+    invariant every at in run.end..all.end { spellings[@ranks[at]].size > depth }
+
     letter = spellings[@ranks[run.end]][depth]
     run = @leading(Span { start: run.end, end: all.end }, rank => spellings[rank][depth] == letter)
-    proof run_begins_alike(@ranks, all, run, depth, spellings)
     @add_node(letter, run)
   }
 

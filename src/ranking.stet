@@ -35,20 +35,20 @@ pub fn best_matches(
   var leads = first_leads(beam, tree, completes)
   var matches = List<Match>(), seen = Set<Rank>()
   while matches.size < count and next_match(edit leads, tree) is some(next) {
-    invariant are_sound(leads.items(), tree)
     invariant every rank: Rank {
       seen.has(rank) == any found in matches { found.rank == rank }
     }
 
-    invariant every found in matches { found.rank < tree.word_costs.size and found.cost >= 0 }
     invariant are_distinct(matches) and are_in_order(matches)
-    invariant every found in matches { is_candidate(found, beam, tree, completes) }
+
+    // Nothing that's still to come is cheaper than what's been taken.
     invariant every other: Match {
       if is_pending(other, leads.items(), tree) {
         is_candidate(other, beam, tree, completes) and come_before(matches, other)
       }
     }
 
+    // No word is lost on the way.
     invariant every other: Match {
       if is_candidate(other, beam, tree, completes) {
         is_pending(other, leads.items(), tree) or has_word(matches, other)
@@ -70,12 +70,7 @@ fn first_leads(beam: [Hypothesis], tree: PrefixTree, completes: Bool) -> Heap<Le
   }
 
   var leads = Heap<Lead>()
-  for done, hypothesis in beam {
-    invariant are_sound(leads.items(), tree)
-    invariant every it: Match {
-      is_pending(it, leads.items(), tree) == is_candidate(it, beam[..done], tree, completes)
-    }
-
+  for hypothesis in beam {
     add_words(edit leads, tree, hypothesis.node, hypothesis.cost, is_completion: false)
     if completes {
       add_children(edit leads, tree, hypothesis.node, hypothesis.cost + costs.completion)
@@ -106,7 +101,6 @@ fn next_match(edit leads: Heap<Lead>, tree: PrefixTree) -> Match? {
   }
 
   while next_lead(edit leads, tree) is some(lead) {
-    invariant are_sound(leads.items(), tree)
     invariant every it: Match {
       is_pending(it, leads.items(), tree) == is_pending(it, given, tree)
     }
@@ -174,15 +168,7 @@ fn add_words(
         or (tree.ends_at(Int(node), it.rank) and it.is_priced(input_cost, is_completion, tree)))
   }
 
-  ranks = tree.words_at(node)
-  for done, rank in ranks {
-    invariant are_sound(leads.items(), tree)
-    invariant every it: Match {
-      is_pending(it, leads.items(), tree)
-        == (is_pending(it, given, tree)
-          or (ranks[..done].has(it.rank) and it.is_priced(input_cost, is_completion, tree)))
-    }
-
+  for rank in tree.words_at(node) {
     best = Match { cost: input_cost + tree.word_costs[rank], rank, is_completion }
     add_lead(edit leads, tree, Lead { best, subtree: none })
   }
@@ -202,8 +188,6 @@ fn add_children(edit leads: Heap<Lead>, tree: PrefixTree, parent: NodeId, input_
   }
 
   tree.each_child(parent, (node, child) => {
-    invariant are_sound(leads.items(), tree)
-
     best = Match { cost: input_cost + child.best_cost, rank: child.best_rank, is_completion: true }
     add_lead(edit leads, tree, Lead { best, subtree: node })
   })

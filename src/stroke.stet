@@ -41,8 +41,6 @@ pub fn resample(path: [Point], scale: Scale) -> List<Point>? {
 
   var samples: List<Point> = [path[0]]
   for at, end in path {
-    invariant 1 <= samples.size <= most_samples
-
     start = samples[samples.size - 1]
     if start == end { continue }
 

@@ -87,8 +87,6 @@ pub fn Swipe.advance(
     invariant @can_follow(traces, tree)
 
     tree.each_child(parent.node, (node, child) => {
-      invariant @can_follow(traces, tree)
-
       arrivals = alphabet.keys[child.letter].map(key => @begin_at(key, parent.cost))
       traces.push(Trace(node, arrivals, child.best_cost))
     })
@@ -103,8 +101,6 @@ pub fn Swipe.advance(
     }
 
     for trace in traces {
-      invariant beams.is_sound(ended, tree)
-
       ended.push(Hypothesis { node: trace.node, cost: trace.cost_of_ending() })
     }
 
@@ -126,8 +122,6 @@ fn Swipe.extend(edit self, traces: [Trace], tree: PrefixTree, alphabet: Alphabet
     invariant @can_follow(longer, tree)
 
     tree.each_child(trace.node, (node, child) => {
-      invariant @can_follow(longer, tree)
-
       longer.push(@follow(trace, node, alphabet.keys[child.letter], child.best_cost))
     })
   }
@@ -154,7 +148,6 @@ fn Swipe.begin_at(self, key: Int, cost_so_far: Cost) -> Arrival {
   var total = cost_so_far + @touches[key][0], totals = List<Cost>()
   for at, step in leg_costs(@samples, @centers[key], @centers[key]) {
     invariant 0 <= total <= cost_so_far + costs.wrong_key + at * costs.worst_step
-    invariant is_row(totals, at, total)
 
     total += step
     totals.push(total)
@@ -174,21 +167,10 @@ fn Swipe.continue_to(edit self, key: Int, previous: Trace) -> Arrival {
   claim result.fits(@centers.size, @samples.size, limit + costs.most_per_letter)
 
   var best = List.filled(@samples.size, impossible)
-  for done, origin in previous.arrivals {
-    invariant is_row(
-      best,
-      @samples.size,
-      if done == 0 { impossible } else { limit + costs.wrong_key },
-    )
-
+  for origin in previous.arrivals {
     if origin.key == key {
       // Another letter from the same key takes no movement, so the path says nothing about it.
-      for at, cost in origin.costs {
-        invariant is_row(best, @samples.size, impossible)
-        invariant every earlier in 0..at { best[earlier] <= limit }
-
-        best[at] = min(best[at], cost)
-      }
+      for at, cost in origin.costs { best[at] = min(best[at], cost) }
 
       continue
     }

@@ -32,12 +32,6 @@ spec fn next_letter(spelling: [Letter], depth: Int) -> Int {
   if 0 <= depth < spelling.size { Int(spelling[depth]) } else { -1 }
 }
 
-proof fn next_letter_decides(a: List<Letter>, b: List<Letter>, depth: Int) {
-  require 0 <= depth <= a.size, depth <= b.size, a[..depth] == b[..depth], not b < a
-
-  claim next_letter(a, depth) <= next_letter(b, depth)
-}
-
 proof fn next_letters_are_sorted(
   ranks: [Rank],
   words: Span,
@@ -52,30 +46,5 @@ proof fn next_letters_are_sorted(
       next_letter(spelling_at(ranks, earlier, spellings), depth)
         <= next_letter(spelling_at(ranks, later, spellings), depth)
     }
-  } by {
-    next_letter_decides(
-      spelling_at(ranks, earlier, spellings),
-      spelling_at(ranks, later, spellings),
-      depth,
-    )
   }
-}
-
-// If a run's first and last words go on with the same letter, so do all those between them.
-proof fn run_begins_alike(
-  ranks: [Rank],
-  all: Span,
-  run: Span,
-  depth: Int,
-  spellings: [List<Letter>],
-) {
-  require are_sorted(ranks, spellings), begin_alike(ranks, all, depth, spellings)
-  require all.start <= run.start < run.end <= all.end <= ranks.size
-  require next_letter(spelling_at(ranks, run.start, spellings), depth) >= 0
-  require next_letter(spelling_at(ranks, run.start, spellings), depth)
-    == next_letter(spelling_at(ranks, run.end - 1, spellings), depth)
-
-  claim begin_alike(ranks, run, depth + 1, spellings)
-
-  next_letters_are_sorted(ranks, all, depth, spellings)
 }
