@@ -14,14 +14,18 @@
 4. However I type, learning never moves a key's center outside that key.
 5. Of the words that the beam keeps, the one that best fits my input and its weight comes first, and
    no word is offered twice.
-6. However large the vocabulary, no more hypotheses are kept for a tap than the beam allows.
+6. However large the vocabulary, no more hypotheses are kept than the beam allows, for a tap or for
+   any letter of a swipe.
 7. Input that's refused changes nothing, and only a word that I confirm teaches the keyboard.
+8. Nothing that I type ends my program in the middle of a word.
 
 ## Other rules
 - A letter is one Unicode character once accents are composed, so a key marked "ch" types c or h.
-- A word that's listed twice gets the sum of its weights. "US" and "us" are different words.
+- A key's literal reading keeps its case, and any marks on its first letter that don't compose.
+ twice gets the sum of its weights. "US" and "us" are different words.
 - Equal scores go to the heavier word, and then to the text that sorts first by its bytes.
-- A started word has to be about 55 times as heavy to beat a finished one. A swipe isn't completed.
+- A started word has to be about 55 times as heavy to beat a finished one. A word isn't completed
+  straight after a swipe, but is again once a tap or a press follows.
 - A tap can stand for any letter, and all misses of about two keys or more cost the same. A press
   only stands for its own key's letters.
 - A tap that's on no key reads literally as the key with the nearest edge. Where keys overlap, the

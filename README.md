@@ -73,19 +73,35 @@ scoring hasn't been tried on real people's touches.
 | Presses on a phone keypad | 92.8% | 98.8% | 0.003 ms |
 
 ## What's proved
-These hold for every call that returns. The claims are in nearkeys.stet and proved.stet.
-- Whatever has been typed, undone or confirmed, every suggestion is a word that you gave.
-- Undoing a tap, a press or a swipe restores the whole decoder, and so its suggestions, exactly.
-- Every finite tap is accepted, and adds one key to `literal_keys()`. If it landed on any key as
-  drawn, that's one that it landed on. Turning those keys into the text of `literal()` is only tested.
-- A key's learned center is always inside that key.
-- No more prefixes are kept after an input than the beam's width.
-- A refused input changes nothing, and only `confirm` and `restore_offsets` change the offsets.
+`stet prove --list-claims` lists the claims. The proofs take Stet's libraries on trust, and suppose
+that memory doesn't run out. They don't say that a call ends, or how long it takes.
+
+| Proved | Where the proof stops |
+|-|-|
+| Whatever has been typed, undone or confirmed, every suggestion is a word that you gave. | |
+| Suggestions come best first, and no word comes twice. A word that the beam keeps is only left out if the list is full of words that score as well. | What an input or a weight costs, and that each word is filed under its own spelling, are only tested. So is the order of equal scores. |
+| Started words are among those ranked, unless that's turned off or the last input was a swipe. | |
+| Every finite tap is accepted, and adds one key to `literal_keys()`. If it landed on any key as drawn, that's one that it landed on. A press adds its own key, and a swipe adds the drawn keys under its samples. | Where a swipe's samples fall, and which key is read in a gap or an overlap, are only tested. |
+| `literal()` is the first letter of each of those keys, exactly as it's written there. | |
+| Undoing a tap, a press or a swipe that was just made restores the whole decoder, and so its suggestions, exactly. | An undo after `restore_offsets` is only tested. |
+| A key's learned center is always inside that key. | |
+| Nothing is learned from a press, from input after a swipe, or from a touch that's over a key from its target's learned center. | Which key is the target, and how far the centers move, are only tested. |
+| No more prefixes are kept than the beam's width, after an input or from one letter of a swipe to the next. | Which ones are kept is only tested. A bounded beam can drop the best word. |
+| A refused input changes nothing, and only `confirm` and `restore_offsets` change the offsets. | |
+| Every index is in range and every sum fits, in the prefix tree too. Once you have a decoder, none of its calls can panic. | `swipe` has the one check below. |
+
+## What's checked at run time
+These would panic. No input is known to fail the first two.
+- `swipe` checks that its path was cut into at most 1,000 samples. That rests on float arithmetic,
+  and tests of the worst paths get about 800.
+- Making a decoder checks that each weight's logarithm is in range, which is tested on the largest
+  and smallest floats.
+- Making a decoder also checks that there are under 2^32 letters, words and prefixes.
+- An `Offset` that you build has to be in range. One that's read from JSON is refused if it isn't.
 
 ## What's only tested
-- Scores, their order and that no word comes twice are compared with models that score every word.
-- Which prefixes a full beam keeps is tested by examples, and by accuracy on 200,000 words. A bounded
-  beam can drop the best word.
-- Spelling, a swipe's literal reading and that learning follows a habit are tested by examples.
-- Indexes and sums are checked at run time, and tested with generated floats and text. An `Offset`'s
-  range is checked when it's built or read.
+- Scores are compared with models that score every word, for taps, presses, swipes and mixes of them.
+- That the tree files each word under its spelling is tested on generated vocabularies.
+- Which prefixes a full beam keeps is tested by examples, and by accuracy on 200,000 words.
+- Spelling, which vocabularies are accepted, where a key's edges are, a swipe's samples and that
+  learning follows a habit are tested by examples.
