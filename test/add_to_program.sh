@@ -17,6 +17,7 @@ start_program() {
   cd "$scratch/$1"
 }
 
+# Adds the package in a folder, and leaves what stet printed in $said.
 add() {
   said=$(stet add "$1" local/nearkeys 2>&1) || fail "stet add exited with $?: $said"
   case $said in
@@ -35,6 +36,12 @@ run_readme_example() {
 
 start_program new
 add "$package"
+
+# Without its `must` line the package would be added too, but with a warning that it could panic.
+case $said in
+  *unproved*) fail "stet add left guards unproved: $said" ;;
+esac
+
 run_readme_example
 
 if ! git -C "$package" cat-file -e "$first_version"; then
