@@ -40,11 +40,12 @@ pub fn advance(
 
   var longer = List<Hypothesis>()
   for parent in beam {
-    tree.each_child(parent.node, (node, child) => {
-      if letter_costs[child.letter] is some(cost) {
-        longer.push(Hypothesis { node, cost: parent.cost + cost })
+    children = tree.nodes[parent.node].children
+    for at in children.start..children.end {
+      if letter_costs[tree.nodes[at].letter] is some(cost) {
+        longer.push(Hypothesis { node: NodeId(at), cost: parent.cost + cost })
       }
-    })
+    }
   }
 
   pruned(longer, tree, width)

@@ -164,11 +164,6 @@ pub fn PrefixTree.root(self) -> NodeId? {
   if @nodes.is_empty() { none } else { NodeId.at(@nodes, 0) }
 }
 
-pub inline fn PrefixTree.each_child(self, parent: NodeId, visit: fn(NodeId, Node)) {
-  children = @nodes[parent].children
-  for child in children.start..children.end { visit(NodeId.at(@nodes, child), @nodes[child]) }
-}
-
 // Several words may have one spelling, as "its" and "it's" usually do.
 pub fn PrefixTree.words_at(self, node: NodeId) -> [Rank] {
   proved require Int(node) < @nodes.size

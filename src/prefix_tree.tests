@@ -6,9 +6,9 @@ fn abc() -> Alphabet { Alphabet(Layout.of_rows(["a b c"], 1.0, 1.0)) }
 fn PrefixTree.find(self, prefix: [Letter]) -> NodeId? {
   var node = try @root()
   for letter in prefix {
-    var found: NodeId? = none
-    @each_child(node, (id, child) => if child.letter == letter { found = id })
-    node = try found
+    children = @nodes[node].children
+    found = try @nodes[children.start..children.end].find_where(child => child.letter == letter)
+    node = NodeId.at(@nodes, children.start + found)
   }
 
   node

@@ -187,10 +187,12 @@ fn add_children(edit leads: Heap<Lead>, tree: PrefixTree, parent: NodeId, input_
         or (tree.ends_below(Int(parent), it.rank) and it.is_priced(input_cost, true, tree)))
   }
 
-  tree.each_child(parent, (node, child) => {
+  children = tree.nodes[parent].children
+  for at in children.start..children.end {
+    child = tree.nodes[at]
     best = Match { cost: input_cost + child.best_cost, rank: child.best_rank, is_completion: true }
-    add_lead(edit leads, tree, Lead { best, subtree: node })
-  })
+    add_lead(edit leads, tree, Lead { best, subtree: NodeId(at) })
+  }
 }
 
 fn is_better(a: Lead, b: Lead) -> Bool {

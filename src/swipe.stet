@@ -86,10 +86,12 @@ pub fn Swipe.advance(
   for parent in beam {
     invariant @can_follow(traces, tree)
 
-    tree.each_child(parent.node, (node, child) => {
+    children = tree.nodes[parent.node].children
+    for at in children.start..children.end {
+      child = tree.nodes[at]
       arrivals = alphabet.keys[child.letter].map(key => @begin_at(key, parent.cost))
-      traces.push(Trace(node, arrivals, child.best_cost))
-    })
+      traces.push(Trace(NodeId(at), arrivals, child.best_cost))
+    }
   }
 
   var ended = List<Hypothesis>()
@@ -121,9 +123,11 @@ fn Swipe.extend(edit self, traces: [Trace], tree: PrefixTree, alphabet: Alphabet
   for trace in traces {
     invariant @can_follow(longer, tree)
 
-    tree.each_child(trace.node, (node, child) => {
-      longer.push(@follow(trace, node, alphabet.keys[child.letter], child.best_cost))
-    })
+    children = tree.nodes[trace.node].children
+    for at in children.start..children.end {
+      child = tree.nodes[at]
+      longer.push(@follow(trace, NodeId(at), alphabet.keys[child.letter], child.best_cost))
+    }
   }
 
   longer
