@@ -1,11 +1,7 @@
 # Notes
 
 ## Open questions
-- What is the literal reading of a key that has several letters, or of a swipe? We read a shared key
-  as its first letter, and a swipe as the keys that it crosses.
-- Should learned offsets change the literal reading? We say no: it follows the keys as they're drawn.
-- Should confirming an unknown word add it to the vocabulary? We say no: the caller owns the vocabulary.
-- Should a missed or an extra tap be corrected? We say no: each tap or press is exactly one letter.
+None.
 
 ## Rules that must always hold
 1. I'm never offered a word that isn't in the vocabulary.
@@ -18,11 +14,17 @@
    any letter of a swipe.
 7. Input that's refused changes nothing, and only a word that I confirm teaches the keyboard.
 8. Nothing that I type ends my program in the middle of a word.
+9. I can add the package to a new program as the README says, and run its example, with no error on
+   the way. Upgrading passes too, and neither needs an extra step, option or grant.
 
 ## Other rules
+- Each tap or press is exactly one letter, so a missed or an extra one isn't corrected.
 - A letter is one Unicode character once accents are composed, so a key marked "ch" types c or h.
+- A shared key reads literally as its first letter, and a swipe as the keys that it crosses.
+- The literal reading follows the keys as drawn, whatever has been learned.
 - A key's literal reading keeps its case, and any marks on its first letter that don't compose.
- twice gets the sum of its weights. "US" and "us" are different words.
+- Confirming an unknown word doesn't add it to the vocabulary.
+- A word that's listed twice gets the sum of its weights. "US" and "us" are different words.
 - Equal scores go to the heavier word, and then to the text that sorts first by its bytes.
 - A started word has to be about 55 times as heavy to beat a finished one. A word isn't completed
   straight after a swipe, but is again once a tap or a press follows.

@@ -1,5 +1,5 @@
 import nearkeys { Decoder, Layout, Options, Point, Suggestion }
-import ./fixtures { even, offered, qwerty, tap_out, weighted }
+import ./fixtures { even, offered, press_out, qwerty, tap_out, weighted }
 
 test "nothing is suggested before the first tap" {
   decoder = Decoder(qwerty(), even("a cat"))
@@ -29,6 +29,13 @@ test "a started word is completed, unless that's turned off" {
     Suggestion { word: "inside", score: -4.0, is_completion: true },
   ]
   expect decoder.suggestions(5) == all[..if completes_words { 2 } else { 1 }]
+}
+
+test "each tap or press is one letter, so a missed or an extra one isn't corrected" {
+  (typed, expected) = each(("ct", ""), ("cat", "cat"), ("caat", ""))
+  var decoder = Decoder(qwerty(), even("cat"), Options { completes_words: false })
+  if each(true, false) { tap_out(edit decoder, typed) } else { press_out(edit decoder, typed) }
+  expect offered(decoder, 5).join(" ") == expected and decoder.literal() == typed
 }
 
 test "a word is suggested with its capitals, accents and punctuation" {

@@ -1,0 +1,32 @@
+// The caller's list decides which words are offered, and how much each one weighs.
+
+import nearkeys { Decoder, Layout, Point }
+import ./fixtures { offered, weighted }
+
+// On the README's keyboard, these land on v, just beside c, and then on a and t.
+const taps = [Point { x: 93.0, y: 74.0 }, Point { x: 22.0, y: 47.0 }, Point { x: 88.0, y: 12.0 }]
+
+fn readme_decoder(words: [(Str, F64)]) -> Decoder {
+  rows = ["q w e r t y u i o p", "a s d f g h j k l", "z x c v b n m"]
+  Decoder(Layout.of_rows(rows, key_width: 20.0, key_height: 30.0), weighted(words))
+}
+
+test "a word that's listed twice is offered once, with the sum of its weights" {
+  var repeated = readme_decoder([("cat", 30.0), ("car", 40.0), ("cat", 30.0)])
+  var summed = readme_decoder([("cat", 60.0), ("car", 40.0)])
+  for point in taps[..2] {
+    repeated.tap(point)
+    summed.tap(point)
+  }
+
+  expect offered(repeated, 9) == ["cat", "car"]
+  expect repeated.suggestions(9) == summed.suggestions(9)
+}
+
+test "an unknown word that's been confirmed is still only a literal reading" {
+  var decoder = readme_decoder([("cat", 50.0), ("car", 40.0)])
+  for point in taps { decoder.tap(point) }
+  decoder.confirm("vat")
+  for point in taps { decoder.tap(point) }
+  expect decoder.literal() == "vat" and offered(decoder, 9) == ["cat", "car"]
+}
