@@ -4,7 +4,8 @@ A Stet package that decodes uncertain taps, shared-key presses or a swipe into r
 keyboard layout, and learns where a person tends to land. It's for watches, remote controls and
 accessibility switches. It uses no files, clock or network.
 
-Add it to your program with `stet add PATH/TO/nearkeys local/nearkeys`. Then:
+Add it to your program with `stet add PATH/TO/nearkeys local/nearkeys`. The first time, that takes
+about half a minute on four cores, while Stet proves the package's indexes and sums. Then:
 
 ```stet
 import local/nearkeys { Decoder, Layout, Point, Word }
@@ -105,3 +106,5 @@ These would panic. No input is known to fail the first two.
 - Which prefixes a full beam keeps is tested by examples, and by accuracy on 200,000 words.
 - Spelling, which vocabularies are accepted, where a key's edges are, a swipe's samples and that
   learning follows a habit are tested by examples.
+- Scripts add the package to a new program, upgrade one from the first version, run the example above
+  in each, and check that `stet prove deps` passes in a new one.
