@@ -79,6 +79,19 @@ test "a center stops at 0.35 of its key, and the others follow by a quarter" {
   expect (other.x - 0.0875).hypot(other.y + 0.0875) < 1e-12
 }
 
+test "a key that's held at its limit doesn't drag unused keys after it, however long I type" {
+  var decoder = Decoder(qwerty(), even("gaa"))
+  for _ in 0..2000 {
+    tap_out(edit decoder, "g", right: 6.0)
+    tap_out(edit decoder, "a", right: 3.0)
+    tap_out(edit decoder, "a", right: -3.0)
+    decoder.confirm("gaa")
+  }
+
+  expect (offset_of(decoder, 'g').x - 0.35).abs() < 0.01
+  expect 0.0 < offset_of(decoder, 'q').x < 0.1
+}
+
 test "nothing is learned from a word that doesn't fit the taps" {
   var decoder = Decoder(qwerty(), even("was"))
   tap_out(edit decoder, "was", right: 1.0)
