@@ -92,6 +92,26 @@ test "a key that's held at its limit doesn't drag unused keys after it, however 
   expect 0.0 < offset_of(decoder, 'q').x < 0.1
 }
 
+type Used = a | g | l
+type Tenths = Int where -7 <= it <= 7
+
+test "where an unused key is depends on where the used ones are, and not on how they got there" (
+  runs: List<(Used, Tenths, Tenths)>,
+) {
+  var decoder = Decoder(qwerty(), [])
+  for (letter, across, down) in runs {
+    word = letter.name.repeat(20)
+    tap_out(edit decoder, word, F64(across), F64(down) * 2.0)
+    decoder.confirm(word)
+
+    // If one of the three moves by 1, their total moves by 1.5, and an unused key by 0.25.
+    (a, g, l) = (offset_of(decoder, 'a'), offset_of(decoder, 'g'), offset_of(decoder, 'l'))
+    unused = offset_of(decoder, 'q')
+    expect (unused.x - (a.x + g.x + l.x) / 6.0).abs() < 1e-9
+    expect (unused.y - (a.y + g.y + l.y) / 6.0).abs() < 1e-9
+  }
+}
+
 test "nothing is learned from a word that doesn't fit the taps" {
   var decoder = Decoder(qwerty(), even("was"))
   tap_out(edit decoder, "was", right: 1.0)
