@@ -63,10 +63,34 @@ pub fn learn(edit offsets: [Offset], keys: [Key], meant: Int, point: Point) -> B
   after = before.moved(across * learning_rate, down * learning_rate)
 
   // The others follow what this key really moved, so one that's at its limit doesn't drag them on.
-  for edit offset in offsets {
-    offset = offset.moved((after.x - before.x) * shared_part, (after.y - before.y) * shared_part)
-  }
+  others = offsets[..meant] + offsets[meant + 1..]
+  x = shared_step(after.x - before.x, others.map(it => it.x))
+  y = shared_step(after.y - before.y, others.map(it => it.y))
+  for edit offset in offsets { offset = offset.moved(x, y) }
 
   offsets[meant] = after
   true
+}
+
+// How far the other keys follow a step along one axis: by the shared part of what's left of it once
+// their overshoot past the limit is taken off. A key at its limit follows steps one way and not the
+// other, so without that, scattered taps would push the rarely used keys ever further.
+fn shared_step(step: F64, others: [F64]) -> F64 {
+  proved require step.is_finite()
+
+  claim not result.is_nan()
+
+  // Each key that runs out of room shortens the step, starting with the one that has least.
+  rooms = others.map(offset => max_offset - offset * step.sign()).sorted_by(room => room)
+  var total = step.abs(), parts = 1.0 / shared_part
+  var size = total / parts
+  for room in rooms {
+    invariant not size.is_nan()
+
+    total += room
+    parts += 1.0
+    if total / parts < size { size = total / parts }
+  }
+
+  if step < 0.0 { -size } else { size }
 }
