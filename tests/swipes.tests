@@ -69,6 +69,14 @@ test "swipes and taps can make one word, and are undone one at a time" {
   expect decoder.suggestions(9) == after_tap
 }
 
+test "a word that's swiped in pieces doesn't push others out of a beam that has room for them" {
+  words = even("internationally internationalization interpretation misunderstanding")
+  var decoder = Decoder(qwerty(), words)
+  for piece in "int ern ati ona lly".words() { swipe_out(edit decoder, piece) }
+  expect offered(decoder, 1) == ["internationally"]
+  expect offered(decoder, 9).size == 4
+}
+
 test "a prefix that's over the beam's width partway through a swipe isn't followed" {
   // The second word fits the whole path far better, but the first one's prefix leads on the way.
   (leader, best) = each(("qz", "wp"), ("qwz", "qap"), ("qwez", "qwsp"))
