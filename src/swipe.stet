@@ -94,22 +94,27 @@ pub fn Swipe.advance(
     }
   }
 
-  var ended = List<Hypothesis>()
+  // After an earlier swipe, a prefix can be reached from several shorter ones. It gets one place in
+  // the beam, at its least cost.
+  var ended = Map<NodeId, Cost>()
   while not traces.is_empty() {
-    invariant @can_follow(traces, tree) and beams.is_sound(ended, tree)
+    invariant @can_follow(traces, tree)
+    invariant every node, cost in ended {
+      Int(node) < tree.nodes.size and 0 <= cost <= beams.cost_limit(node)
+    }
 
     if traces.size > width {
       traces = beams.best_of(traces, width, (a, b) => (a.outlook, a.node) < (b.outlook, b.node))
     }
 
     for trace in traces {
-      ended.push(Hypothesis { node: trace.node, cost: trace.cost_of_ending() })
+      ended[trace.node] = min(trace.cost_of_ending(), ended.get(trace.node) else impossible)
     }
 
     traces = @extend(traces, tree, alphabet)
   }
 
-  beams.pruned(ended, tree, width)
+  beams.pruned(ended.map((node, cost) => Hypothesis { node, cost }), tree, width)
 }
 
 // Follows each trace by one more letter.
