@@ -77,6 +77,13 @@ test "a word that's swiped in pieces doesn't push others out of a beam that has 
   expect offered(decoder, 9).size == 4
 }
 
+test "a swiped word isn't crowded out by its own prefixes" {
+  (layout, word, beam_width) = each((qwerty(), "too", 1), (keypad(), "moon", 3))
+  var decoder = Decoder(layout, even(word), Options { beam_width })
+  swipe_out(edit decoder, word)
+  expect offered(decoder, 9) == [word]
+}
+
 test "a prefix that's over the beam's width partway through a swipe isn't followed" {
   // The second word fits the whole path far better, but the first one's prefix leads on the way.
   (leader, best) = each(("qz", "wp"), ("qwz", "qap"), ("qwez", "qwsp"))
