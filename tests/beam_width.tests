@@ -41,3 +41,15 @@ test "a beam with a place for each prefix loses nothing" (
   expect typed(words, inputs, letter_count).suggestions(9)
     == typed(words, inputs, unbounded).suggestions(9)
 }
+
+test "a beam that can follow every word through a swipe offers the best one" (
+  drawn: [DrawnWord; 3],
+  first_tap: Spot?,
+  path: [Spot; 3],
+) {
+  words = drawn.map(it => it.word())
+  var inputs: List<Gesture> = [:swipe(path)]
+  if first_tap is some(spot) { inputs.insert(0, :tap(spot)) }
+  expect typed(words, inputs, words.size).suggestions(1)
+    == typed(words, inputs, unbounded).suggestions(1)
+}
