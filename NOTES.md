@@ -34,7 +34,8 @@ None.
   nearest center wins. Ties go to the earlier key.
 - A swipe is read every quarter of a key, so its literal reading may miss a clipped corner. One that's
   over 100 keys long is read more coarsely. Its speed and pauses aren't used.
-- After a tap, the beam always keeps the prefix that fits best, however rare its words are.
+- After a tap, the beam always keeps the prefix that fits best, however rare its words are. After a
+  swipe, it first keeps the best whole word that was followed to its end.
 - A center moves by at most 0.35 of its key's width and height. Other keys follow by a quarter, or by
   less if some of them would pass that limit, so that rarely used keys don't drift.
 - Nothing is learned from a press, from a touch that's over a key from its target, or from a confirmed

@@ -1,7 +1,7 @@
 // A bounded set of guesses at which prefix has been typed so far.
 
 import ./costs { Cost }
-import ./prefix_tree { NodeId, PrefixTree }
+import ./prefix_tree { NodeId, PrefixTree, Rank }
 
 // The most hypotheses that are kept after each input.
 pub type Width = Size where it >= 1
@@ -51,9 +51,15 @@ pub fn advance(
   pruned(longer, tree, width)
 }
 
-// Keeps the hypotheses that lead to the cheapest words. The one that fits the input best is always
-// among them, or else common words could crowd out a rare one that's being typed perfectly.
-pub fn pruned(candidates: [Hypothesis], tree: PrefixTree, width: Width) -> List<Hypothesis> {
+// Keeps the hypotheses that lead to the cheapest words. The one that fits the input best comes
+// first, or else common words could crowd out a rare one that's being typed perfectly. Only
+// `favorite` comes before it.
+pub fn pruned(
+  candidates: [Hypothesis],
+  tree: PrefixTree,
+  width: Width,
+  favorite: Hypothesis? = none,
+) -> List<Hypothesis> {
   proved require is_sound(candidates, tree)
 
   claim result.size == min(width, candidates.size)
@@ -62,14 +68,29 @@ pub fn pruned(candidates: [Hypothesis], tree: PrefixTree, width: Width) -> List<
   closest = candidates.min_by(it => (it.cost, tree.nodes[it.node].best_rank)) else return []
   rated = candidates.map(it => Rated {
     hypothesis: it,
-    priority: (it != closest, it.cost + tree.nodes[it.node].best_cost, it.node),
+    priority: (it != favorite, it != closest, it.cost + tree.nodes[it.node].best_cost, it.node),
   })
 
   best_of(rated, width, (a, b) => a.priority < b.priority).map(it => it.hypothesis)
 }
 
 // The lowest priority is the first to be kept.
-type Rated { hypothesis: Hypothesis, priority: (Bool, Cost, NodeId) }
+type Rated { hypothesis: Hypothesis, priority: (Bool, Bool, Cost, NodeId) }
+
+// Returns the hypothesis that has spelled all of the best word, or none if no word is finished.
+pub fn best_finished(candidates: [Hypothesis], tree: PrefixTree) -> Hypothesis? {
+  proved require is_sound(candidates, tree)
+
+  var finished = List<(Hypothesis, Cost, Rank)>()
+  for it in candidates {
+    for rank in tree.words_at(it.node) {
+      finished.push((it, it.cost + tree.word_costs[rank], rank))
+    }
+  }
+
+  (best, _, _) = try finished.min_by(((_, cost, rank)) => (cost, rank))
+  best
+}
 
 // Returns the first `width` items, in order. Unlike `sorted.smallest`, it's known to return only
 // items that it was given.

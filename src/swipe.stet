@@ -114,7 +114,9 @@ pub fn Swipe.advance(
     traces = @extend(traces, tree, alphabet)
   }
 
-  beams.pruned(ended.map((node, cost) => Hypothesis { node, cost }), tree, width)
+  // Unfinished prefixes are only of use if more input follows, so they mustn't fill the beam.
+  candidates = ended.map((node, cost) => Hypothesis { node, cost })
+  beams.pruned(candidates, tree, width, favorite: beams.best_finished(candidates, tree))
 }
 
 // Follows each trace by one more letter.
