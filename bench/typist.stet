@@ -32,6 +32,18 @@ pub fn Typist.swipe(edit self, layout: Layout, word: Str) -> List<Point> {
   rounded(rounded(path))
 }
 
+// The same path as a slower finger draws it, with points at most `gap` apart.
+pub fn slowed(path: [Point], gap: F64) -> List<Point> {
+  var points: List<Point> = [path[0]]
+  for at in 1..path.size {
+    (start, end) = (path[at - 1], path[at])
+    pieces = (start.distance_to(end) / gap).ceil().to_int() else panic("the gap is too small")
+    for piece in 1..=pieces { points.push(start.toward(end, F64(piece) / F64(pieces))) }
+  }
+
+  points
+}
+
 fn Typist.near(edit self, point: Point, key: Key) -> Point {
   Point {
     x: point.x + @rng.normal() * @spread * key.width,

@@ -1,4 +1,5 @@
 import nearkeys { Decoder, Layout, Options, Point, Suggestion }
+import /bench/typist { slowed }
 import ./fixtures { centers, even, key_of, keypad, offered, press_out, qwerty, tap_out, weighted }
 
 // Swipes in straight lines between the letters' keys.
@@ -35,6 +36,13 @@ test "keys along one straight line can only be told apart by weight" {
   var decoder = Decoder(qwerty(), weighted([(heavy, 2.0), (light, 1.0)]))
   swipe_out(edit decoder, "tp")
   expect offered(decoder, 2) == [heavy, light] and decoder.suggestions(1)[0].score == 0.0
+}
+
+test "a slow swipe finds the same word as a quick one" {
+  (word, other) = each(("from", "for"), ("said", "she"), ("said", "some"))
+  var decoder = Decoder(qwerty(), even("{word} {other}"), Options { beam_width: 1 })
+  decoder.swipe(slowed(centers(qwerty(), word), gap: each(100.0, 0.3)))
+  expect offered(decoder, 1) == [word]
 }
 
 test "a swipe that barely moves is one letter" {
