@@ -1,10 +1,10 @@
 // Checks accuracy on 200,000 words, where the beam has to drop most prefixes, and tries huge
 // inputs.
 
-import nearkeys { Decoder, Point }
+import nearkeys { Decoder, Options, Point }
 import random
 import /bench/trials
-import /bench/typist { Typist }
+import /bench/typist { Typist, slowed }
 
 data Unmet { expectation: Text }
 
@@ -30,6 +30,22 @@ fn main() {
   })
 
   demand("85% of swiped words come first: {swipes}", swipes.first >= 425)
+
+  // A narrow beam makes the most of any bias in which prefixes are kept.
+  narrow = Decoder(layout, words, Options { beam_width: 16 })
+  by_speed = [1000.0, 9.0, 4.0, 1.0].map(gap => {
+    var same = Typist { rng: random.new(3), spread: 0.35 }
+    tally = trials.run(copy narrow, texts, learns: false, (edit decoder, text) => {
+      decoder.swipe(slowed(same.swipe(layout, text), gap))
+    })
+
+    tally.first
+  })
+
+  demand(
+    "a swipe's speed changes accuracy by under 2%: {by_speed}",
+    by_speed.all(first => first >= 400 and (first - by_speed[0]).abs() < 10),
+  )
 
   var skewed = Typist { ..steady, habit: Point { x: 0.35, y: 0.35 } }
   misses = [false, true].map(learns => {
