@@ -15,7 +15,7 @@ pub const unit = 1000.0
 // A word that's only been started has to be about 55 times as heavy to beat a finished one.
 pub const completion: Cost = 4000
 
-// No letter adds more than this to a prefix's cost. It's only used to prove that sums fit.
+// No letter adds more than this to a prefix's cost. It's there so that sums fit.
 pub const most_per_letter: Cost = 1 << 24
 
 // The standard deviation of a person's aim, as a share of the key's width or height.
@@ -38,9 +38,16 @@ const path_spread = 0.7
 // What it costs, as a natural logarithm, to travel one key at right angles to that line.
 const detour = 3.0
 
-// What a step that hasn't been matched yet is expected to cost. If this is much too high, the beam
-// fills with prefixes that leap to the end of the path.
-pub const usual_step: Cost = 200
+// What it usually costs, as a natural logarithm, to travel one key. If this is much too high, the
+// beam fills with prefixes that leap to the end of the path.
+const usual_travel = 0.8
+
+// What the part of a swipe that hasn't been matched yet is expected to cost. `length` is in keys.
+pub fn of_rest(length: F64) -> Cost {
+  claim 0 <= result <= most_per_letter
+
+  at_most(length * usual_travel, most_per_letter)
+}
 
 pub const worst_step: Cost = 10_000
 

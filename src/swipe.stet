@@ -25,11 +25,13 @@ pub type Swipe {
   samples: List<Point>,  // These and the centers are measured in keys.
   centers: List<Point>,
   touches: List<List<Cost>>,  // For each key, the cost of matching it at each sample.
+  rests: List<Cost>,  // For each sample, what the path after it is expected to cost.
   legs: Map<(Int, Int), List<Cost>> = Map(),  // For two keys, the cost of each step between them.
 }
   claim 1 <= @samples.size <= stroke.most_samples
   claim @touches.size == @centers.size
   claim every row in @touches { is_row(row, @samples.size, costs.wrong_key) }
+  claim is_row(@rests, @samples.size, costs.most_per_letter)
   claim every _, row in @legs { is_row(row, @samples.size, costs.worst_step) }
 
 // Whether there's a cost for each sample, and none is over the limit.
@@ -58,8 +60,10 @@ pub fn Swipe.new(samples: [Point], keys: [Key], scale: Scale) -> Swipe {
 
   claim result.centers.size == keys.size
 
+  path = samples.map(sample => scale.in_keys(sample))
   Swipe {
-    samples: samples.map(sample => scale.in_keys(sample)),
+    rests: rest_costs(path),
+    samples: path,
     centers: keys.map(key => scale.in_keys(key.center)),
     touches: keys.map(key => samples.map(sample => costs.of_touch(key, sample))),
   }
@@ -90,7 +94,7 @@ pub fn Swipe.advance(
     for at in children.start..children.end {
       child = tree.nodes[at]
       arrivals = alphabet.keys[child.letter].map(key => @begin_at(key, parent.cost))
-      traces.push(Trace(NodeId(at), arrivals, child.best_cost))
+      traces.push(Trace(NodeId(at), arrivals, child.best_cost, @rests))
     }
   }
 
@@ -147,7 +151,7 @@ fn Swipe.follow(edit self, trace: Trace, child: NodeId, keys: [Int], best_word: 
 
   claim result.node == child and result.fits(@centers.size, @samples.size)
 
-  Trace(child, keys.map(key => @continue_to(key, trace)), best_word)
+  Trace(child, keys.map(key => @continue_to(key, trace)), best_word, @rests)
 }
 
 // The finger may linger around its first key, as it does for a word that has no other.
@@ -213,18 +217,35 @@ fn leg_costs(samples: [Point], origin: Point, target: Point) -> List<Cost> {
   })
 }
 
+// These go by length and not by samples, since a slow swipe can have twice as many as a quick one.
+fn rest_costs(samples: [Point]) -> List<Cost> {
+  claim is_row(result, samples.size, costs.most_per_letter)
+
+  var rests = List.filled(samples.size, 0), length = 0.0
+  for at in reverse 1..samples.size {
+    length += samples[at - 1].distance_to(samples[at])
+    rests[at - 1] = costs.of_rest(length)
+  }
+
+  rests
+}
+
 // Prefixes of one size may have come different distances. To compare them fairly, each is charged
-// for the steps that it has left.
-fn Trace.new(node: NodeId, take arrivals: List<Arrival>, best_word: WordCost) -> Trace {
-  proved require every arrival in arrivals { is_row(arrival.costs, arrival.costs.size, impossible) }
+// for the rest of the path.
+fn Trace.new(
+  node: NodeId,
+  take arrivals: List<Arrival>,
+  best_word: WordCost,
+  rests: [Cost],
+) -> Trace {
+  proved require every arrival in arrivals { is_row(arrival.costs, rests.size, impossible) }
+  proved require is_row(rests, rests.size, costs.most_per_letter)
 
   claim result.node == node and identical(result.arrivals, old arrivals)
 
   var best = impossible
   for arrival in arrivals {
-    for at, cost in arrival.costs {
-      best = min(best, cost + (arrival.costs.size - at) * costs.usual_step)
-    }
+    for at, cost in arrival.costs { best = min(best, cost + rests[at]) }
   }
 
   Trace { node, arrivals, outlook: best + best_word }
