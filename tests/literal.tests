@@ -34,3 +34,10 @@ test "taps and swipes read the keys as drawn, whatever has been learned" {
   decoder.tap(right)
   expect decoder.literal() == "bcbbc"
 }
+
+test "a swipe along the line between two rows reads as the upper one" {
+  rows = ["q w e r t y u i o p", "a s d f g h j k l ñ"]
+  var decoder = Decoder(Layout.of_rows(rows, 20.0, 30.0), [])
+  decoder.swipe([Point { x: 10.0, y: 30.0 }, Point { x: 190.0, y: 30.0 }])
+  expect decoder.literal() == "qwertyuiop"
+}
