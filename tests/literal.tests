@@ -41,3 +41,27 @@ test "a swipe along the line between two rows reads as the upper one" {
   decoder.swipe([Point { x: 10.0, y: 30.0 }, Point { x: 190.0, y: 30.0 }])
   expect decoder.literal() == "qwertyuiop"
 }
+
+type Pixel = Int where 0 <= it <= 90
+type Line = Int where 0 <= it <= 6
+
+test "a level or upright swipe reads as taps along it would" (
+  start: Pixel,
+  end: Pixel,
+  line: Line,
+  is_level: Bool,
+) {
+  // Each line runs through the keys' centers or along their edges.
+  points = List.filled_by((end - start).abs() + 1, moved => {
+    (along, across) = (F64(start + moved * (end - start).sign()), F64(line * 15))
+    if is_level { Point { x: along, y: across } } else { Point { x: across, y: along } }
+  })
+
+  var swiped = Decoder(Layout.of_rows(["a b c", "d e f", "g h i"], 30.0, 30.0), [])
+  var tapped = copy swiped
+  swiped.swipe([points[0], points[points.size - 1]])
+  for point in points { tapped.tap(point) }
+  var keys = tapped.literal_keys()
+  keys.dedup()
+  expect swiped.literal_keys() == keys
+}
