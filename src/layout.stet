@@ -11,7 +11,15 @@ pub fn Point.distance_to(self, other: Point) -> F64 { (other.x - @x).hypot(other
 
 // Returns the point that's this share of the way to `other`.
 pub fn Point.toward(self, other: Point, share: F64) -> Point {
-  Point { x: @x * (1.0 - share) + other.x * share, y: @y * (1.0 - share) + other.y * share }
+  // Rounding never takes a point off a level or upright line, which may be a key's edge.
+  claim if @x == other.x { result.x == @x }
+  claim if @y == other.y { result.y == @y }
+
+  Point { x: between(@x, other.x, share), y: between(@y, other.y, share) }
+}
+
+fn between(start: F64, end: F64, share: F64) -> F64 {
+  if start == end { start } else { start * (1.0 - share) + end * share }
 }
 
 // A rectangle that types any one of its letters. The first letter is its literal reading.
