@@ -22,6 +22,12 @@ test "two switches are enough, in any alphabet" {
   expect offered(decoder, 9) == ["нет"] and decoder.literal() == "нан"
 }
 
+test "a Vietnamese word is typed with its vowel's own key, and then its tone" {
+  var decoder = Decoder(Layout.of_rows(["v i e ê t \u{323}"], 1.0, 1.0), even("việt"))
+  press_out(edit decoder, "viê\u{323}t")
+  expect offered(decoder, 9) == ["việt"]
+}
+
 test "of prefixes that fit equally, a full beam keeps the heaviest" {
   words = weighted([("a", 1.0), ("b", 3.0), ("c", 2.0)])
   var decoder = Decoder(keypad(), words, Options { beam_width: 1 })
