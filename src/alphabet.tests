@@ -18,6 +18,21 @@ test "an accent is typed only if the layout has it" {
   expect typed_as("g r o s", "größ") == "gross"
 }
 
+const accents = "\u{300}\u{301}\u{302}\u{303}\u{306}\u{308}\u{31b}\u{323}"
+
+test "an accented key is used for its letter, whatever other accent a word adds to it" {
+  plain = each("a", "e", "o", "u", "ι")
+  (first, second) = (each(accents.char_list()), each(accents.char_list()))
+  key = unicode.nfc("{plain}{first}")
+  if first == second or key.char_count() > 1 { return }
+
+  for word in ["{key}{second}", unicode.upper("{key}{second}")] {
+    expect typed_as("{plain} {key} {second}", word) == "{key}{second}"
+    expect typed_as("{plain} {key}", word) == key
+    expect typed_as(key, word) == key
+  }
+}
+
 test "punctuation is typed only if the layout has it" {
   expect typed_as("i t s", each("it's", "it’s", "it s")) == "its"
   expect typed_as("i t s '", each("it's", "it’s")) == "it's"
