@@ -2,7 +2,7 @@
 
 import text_search
 import unicode
-import ./layout { Layout }
+import ./layout { Layout, is_mark }
 
 // A letter's position in its alphabet. Upper and lower case are the same letter.
 pub type Letter = u32
@@ -29,14 +29,13 @@ pub fn Alphabet.new(layout: Layout) -> Alphabet {
   Alphabet { letters, keys }
 }
 
-// Returns the letters that a person types for a word, or none if it can't be typed. A character
-// that has no key is typed without its accents, or left out if it's punctuation or a space.
+// Returns the letters that a person types for a word, or none if it can't be typed. Whatever has no
+// key is left out, unless it's a letter or a digit.
 pub fn Alphabet.spell(self, word: Str) -> List<Letter>? {
   claim if result is some(spelling) { spelling.size > 0 and @has_all(spelling) }
 
   var spelling = List<Letter>()
-  text = normalized(word)
-  for char in text.chars {
+  for char in @parts_of(word) {
     if @letters.get(char) is some(letter) {
       spelling.push(letter)
     } else {
@@ -47,26 +46,42 @@ pub fn Alphabet.spell(self, word: Str) -> List<Letter>? {
   if spelling.is_empty() { none } else { spelling }
 }
 
-// Returns what's typed in place of a character that has no key.
+// Takes apart each character that has no key. An accent then goes back on its letter if that makes
+// one that has, so ệ is ê and a dot on a Vietnamese keyboard.
+fn Alphabet.parts_of(self, word: Str) -> List<Char> {
+  var split = ""
+  text = normalized(word)
+  for char in text.chars {
+    if @letters.has(char) { split.push_char(char) } else { split.add(unicode.nfd("{char}")) }
+  }
+
+  var parts = List<Char>(), base = 0
+  for part in split.chars {
+    if not is_mark(part) { base = parts.size }
+    if base < parts.size
+        and unicode.compose_chars(parts[base], part) is some(accented)
+        and @letters.has(accented) {
+      parts[base] = accented
+    } else {
+      parts.push(part)
+    }
+  }
+
+  parts
+}
+
+// Returns what's typed in place of a character that has no key, and that Unicode doesn't take
+// apart, such as ø, ß or a curly apostrophe.
 fn Alphabet.substitute(self, char: Char) -> List<Letter>? {
   claim if result is some(spelling) { @has_all(spelling) }
 
   var spelling = List<Letter>()
-  parts = unicode.nfd("{char}")
-  for part in parts.chars {
-    if @letters.get(part) is some(letter) {
+  plain = text_search.fold("{char}")
+  for stand_in in plain.chars {
+    if @letters.get(stand_in) is some(letter) {
       spelling.push(letter)
-      continue
-    }
-
-    // This covers what Unicode doesn't take apart, such as ø, ß and a curly apostrophe.
-    plain = text_search.fold("{part}")
-    for stand_in in plain.chars {
-      if @letters.get(stand_in) is some(letter) {
-        spelling.push(letter)
-      } else if unicode.is_letter(stand_in) or unicode.is_digit(stand_in) {
-        return none
-      }
+    } else if unicode.is_letter(stand_in) or unicode.is_digit(stand_in) {
+      return none
     }
   }
 

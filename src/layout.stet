@@ -34,6 +34,11 @@ pub fn Key.first_letter(self) -> Text {
 // The first character that a person sees on the key, byte for byte.
 pub spec fn Key.reading(self) -> [u8] { @letters.bytes[..unicode.first_grapheme_size(@letters)] }
 
+// Whether a character is written on or beside the one before it, as an accent or a vowel sign is.
+pub fn is_mark(char: Char) -> Bool {
+  unicode.category(char) is :nonspacing_mark | :spacing_mark | :enclosing_mark
+}
+
 // The edges count as part of the key.
 pub fn Key.contains(self, point: Point) -> Bool {
   @center.x - @width * 0.5 <= point.x <= @center.x + @width * 0.5
