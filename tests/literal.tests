@@ -65,3 +65,12 @@ test "a level or upright swipe reads as taps along it would" (
   keys.dedup()
   expect swiped.literal_keys() == keys
 }
+
+test "a shared key of vowel signs or of Korean letters reads as just the first" {
+  (row, reading) =
+    each(("कखग ािी", "का"), ("\u{1100}\u{110f} \u{1161}\u{1163}", "\u{1100}\u{1161}"))
+  var decoder = Decoder(Layout.of_rows([row], 1.0, 1.0), [])
+  decoder.press(0)
+  decoder.press(1)
+  expect decoder.literal() == reading
+}
