@@ -74,3 +74,27 @@ test "a shared key of vowel signs or of Korean letters reads as just the first" 
   decoder.press(1)
   expect decoder.literal() == reading
 }
+
+test "sharing a key with another letter of its kind doesn't change how a letter reads" {
+  (low, high) = each(
+    (0x61, 0x7a),      // Latin letters
+    (0x300, 0x307),    // Accents
+    (0x5b0, 0x5b9),    // Hebrew vowels
+    (0x64b, 0x652),    // Arabic vowels
+    (0x915, 0x928),    // Hindi consonants
+    (0x93e, 0x94d),    // Hindi vowel signs
+    (0xe34, 0xe39),    // Thai vowels
+    (0x1100, 0x1112),  // Korean first consonants
+    (0x1161, 0x1175),  // Korean vowels
+    (0x11a8, 0x11c2),  // Korean last consonants
+  )
+
+  letters = List.filled_by(high - low + 1, step => Char.of(u32(low + step))).filter_map(it => it)
+  for first in letters {
+    for second in letters {
+      var decoder = Decoder(Layout.of_rows(["{first}{second}"], 1.0, 1.0), [])
+      decoder.press(0)
+      expect decoder.literal() == "{first}"
+    }
+  }
+}
