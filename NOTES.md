@@ -22,7 +22,8 @@ None.
 - A letter is one Unicode character once accents are composed, so a key marked "ch" types c or h.
 - A shared key reads literally as its first letter, and a swipe as the keys that it crosses.
 - The literal reading follows the keys as drawn, whatever has been learned.
-- A key's literal reading keeps its case, and any marks on its first letter that don't compose.
+- A key's literal reading keeps its case, and any marks on its first letter that don't compose. A key
+  that only has marks, such as vowel signs, reads as the first of them.
 - Confirming an unknown word doesn't add it to the vocabulary.
 - A word that's listed twice gets the sum of its weights. "US" and "us" are different words.
 - Equal scores go to the heavier word, and then to the text that sorts first by its bytes.

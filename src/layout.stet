@@ -28,11 +28,21 @@ pub data Key { letters: Text, center: Point, width: F64, height: F64 }
 pub fn Key.first_letter(self) -> Text {
   claim result == @reading()
 
-  unicode.first_graphemes(@letters, 1)
+  if @has_loose_parts() { @letters.first_chars(1) } else { unicode.first_graphemes(@letters, 1) }
 }
 
 // The first character that a person sees on the key, byte for byte.
-pub spec fn Key.reading(self) -> [u8] { @letters.bytes[..unicode.first_grapheme_size(@letters)] }
+pub spec fn Key.reading(self) -> [u8] {
+  if @has_loose_parts() { return @letters.first_chars(1).bytes }
+  @letters.bytes[..unicode.first_grapheme_size(@letters)]
+}
+
+// Whether the key lists marks or Korean letters, which Unicode would run into a single grapheme.
+fn Key.has_loose_parts(self) -> Bool {
+  [first, second] = @letters.first_chars(2).char_list() else return false
+  is_korean = unicode.script(first) is :hangul and unicode.is_letter(second)
+  (is_mark(first) or is_korean) and unicode.compose_chars(first, second) is none
+}
 
 // Whether a character is written on or beside the one before it, as an accent or a vowel sign is.
 pub fn is_mark(char: Char) -> Bool {
