@@ -183,6 +183,14 @@ test "confirming the literal reading doesn't add it to the vocabulary" {
   expect offered(decoder, 9) == ["cat"]
 }
 
+test "a key that reads as two characters doesn't throw later taps onto the wrong keys" {
+  var decoder = Decoder(Layout.of_rows(["कि म न"], 1.0, 1.0), [])
+  tap_out(edit decoder, "कमन")
+  expect decoder.literal() == "किमन"
+  expect decoder.confirm("किमन") == 3
+  expect not has_learned(decoder)
+}
+
 test "of a letter's two keys, the one that was tapped learns most" {
   var decoder = Decoder(Layout.of_rows(["a b c a"], 1.0, 1.0), even("a"))
   decoder.tap(Point { x: 3.9, y: 0.5 })
