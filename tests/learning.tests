@@ -191,6 +191,28 @@ test "a key that reads as two characters doesn't throw later taps onto the wrong
   expect not has_learned(decoder)
 }
 
+// Some of these read as several characters, and some compose or change places with a neighbor.
+const odd_rows: List<Str> = ["कि क्ष abc", "n \u{303} ñ", "\u{323} N ẹ\u{301}"]
+
+type OddKey = Int where 0 <= it <= 8
+
+test "confirming what I tapped teaches the same, whatever is written on the keys" (
+  keys: List<OddKey>,
+) {
+  outcomes = [odd_rows, ["a b c", "d e f", "g h i"]].map(rows => {
+    var decoder = Decoder(Layout.of_rows(rows, 1.0, 1.0), [])
+    for key in keys {
+      center = decoder.layout.keys[key].center
+      decoder.tap(Point { x: center.x + 0.1, y: center.y - 0.1 })
+    }
+
+    expect decoder.confirm(decoder.literal()) == keys.size
+    decoder.offsets
+  })
+
+  expect outcomes[0] == outcomes[1]
+}
+
 test "of a letter's two keys, the one that was tapped learns most" {
   var decoder = Decoder(Layout.of_rows(["a b c a"], 1.0, 1.0), even("a"))
   decoder.tap(Point { x: 3.9, y: 0.5 })
