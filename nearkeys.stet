@@ -211,8 +211,9 @@ pub fn Decoder.confirm(edit self, word: Str) -> ignorable Int {
     }
   }
 
+  meant = @letters_meant(word)
   steps = replace(edit @steps, [])
-  spelling = @alphabet.spell(word) else return 0
+  spelling = meant else return 0
   if spelling.size < steps.size { return 0 }
 
   var learned = 0
@@ -231,6 +232,22 @@ pub fn Decoder.confirm(edit self, word: Str) -> ignorable Int {
   }
 
   learned
+}
+
+// The literal reading is spelled a key at a time. As a whole it may have more or fewer letters than
+// were typed, since a key can read as a letter with marks, or compose with the one before it.
+fn Decoder.letters_meant(self, word: Str) -> List<Letter>? {
+  claim if result is some(spelling) { @alphabet.has_all(spelling) }
+
+  if word != @literal() { return @alphabet.spell(word) }
+
+  var spelling = List<Letter>()
+  for key in @literal_keys() {
+    reading = try @alphabet.spell(@layout.keys[key].first_letter())
+    spelling.push(reading[0])
+  }
+
+  spelling
 }
 
 // A letter that's on several keys is taken to have been aimed at the nearest.
