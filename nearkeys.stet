@@ -184,6 +184,8 @@ pub fn Decoder.swipe(edit self, path: [Point]) fails InputError {
 // Takes back the last input, and returns it. Returns none if nothing has been typed.
 pub fn Decoder.undo(edit self) -> ignorable Input? {
   claim never panics
+  claim identical(result, (old @steps).last()?.input)
+  claim identical(@steps[..], (old @steps)[..max(old @steps.size - 1, 0)])
 
   (try @steps.pop()).input
 }
@@ -191,6 +193,7 @@ pub fn Decoder.undo(edit self) -> ignorable Input? {
 // Abandons the word, and learns nothing from it.
 pub fn Decoder.clear(edit self) {
   claim never panics
+  claim @steps.is_empty()
 
   @steps.clear()
 }
@@ -203,6 +206,10 @@ pub fn Decoder.confirm(edit self, word: Str) -> ignorable Int {
 
   claim never panics
   claim @literal_keys().is_empty()
+
+  // Presses alone move no key, by any route, and nor does a word that's said to teach nothing.
+  claim if typed.all(step => step.input is :press(_)) { result == 0 }
+  claim if result == 0 { identical(@offsets, old @offsets) }
 
   // It only learns from a tap or a swipe's start, and never from one that follows a swipe.
   claim before habits.learn(point: touch) {

@@ -20,6 +20,15 @@ pub fn enter_then_undo(edit decoder: Decoder, input: Input, count: Size) {
   decoder.undo()
 }
 
+// It restores the suggestions even if the offsets were replaced in between.
+pub fn undo_after_restoring(edit decoder: Decoder, input: Input, offsets: [Offset], count: Size) {
+  claim identical(decoder.suggestions(count), (old decoder).suggestions(count))
+
+  enter(edit decoder, input)
+  decoder.restore_offsets(offsets) catch _ {}
+  decoder.undo()
+}
+
 // A tap adds one key to the literal reading, and if it lands on any key, it's one that it landed
 // on.
 pub fn tap_is_read_literally(edit decoder: Decoder, point: Point) {

@@ -1,6 +1,7 @@
 // What a narrow beam mustn't lose, next to one that drops nothing.
 
 import nearkeys { Decoder, Layout, Options, Point, Word }
+import ./fixtures { offered, tap_out }
 
 type Letter = a | b | c | d
 type Quarters = Int where 0 <= it <= 8
@@ -52,4 +53,16 @@ test "a beam that can follow every word through a swipe offers the best one" (
   if first_tap is some(spot) { inputs.insert(0, :tap(spot)) }
   expect typed(words, inputs, words.size).suggestions(1)
     == typed(words, inputs, unbounded).suggestions(1)
+}
+
+test "a word that's tapped perfectly on keys of its own is offered, however narrow the beam" (
+  meant: DrawnWord,
+  others: List<DrawnWord>,
+) {
+  rare = Word { ..meant.word(), weight: 1e-100 }
+  words = others.map(it => it.word()) + [rare]
+  layout = Layout.of_rows(["a b", "c d"], 1.0, 1.0)
+  var decoder = Decoder(layout, words, Options { beam_width: each(1, 2, 3) })
+  tap_out(edit decoder, rare.text)
+  expect offered(decoder, words.size).has(rare.text)
 }
