@@ -1,7 +1,18 @@
 # Notes
 
 ## Open questions
-None.
+- Should a swipe's literal reading have every key that it crosses? It can skip a key that's under a
+  quarter as wide as the usual one. Exact crossings would catch that, and every clipped corner too.
+- Should presses always be able to reach every word? On three keys with 200,000 words, the default
+  beam never offers about a fifth of them. We leave it to the caller to widen the beam. The default
+  could instead grow as the keys get fewer.
+- Are "café" with a composed é and "café" with a separate accent one word? We compare bytes, so if
+  both are listed, both are offered and they look the same. We could merge them and add their weights.
+- Should a word be refused if it has a symbol with no key? We leave the symbol out, as for
+  punctuation, so c types "c++" and m types "m²". Refusing would reject lists that load today.
+- Should spelling follow a language's own rules? We pair I with i, so a Turkish key marked İ doesn't
+  type i. A key marked ’ doesn't type a straight apostrophe. Korean words need keys with the joining
+  letters (from U+1100), and not ㄱ or ㅏ. The caller could instead give us a table of equivalents.
 
 ## Rules that must always hold
 1. I'm never offered a word that isn't in the vocabulary.
@@ -25,6 +36,7 @@ None.
 - A key's literal reading keeps its case, and any marks on its first letter that don't compose. A key
   that only has marks, such as vowel signs, reads as the first of them.
 - Confirming an unknown word doesn't add it to the vocabulary.
+- Whatever has no key is left out of a word's spelling, unless it's a letter or a decimal digit.
 - A word that's listed twice gets the sum of its weights. "US" and "us" are different words.
 - Equal scores go to the heavier word, and then to the text that sorts first by its bytes.
 - A started word has to be about 55 times as heavy to beat a finished one. A word isn't completed
@@ -33,8 +45,9 @@ None.
   only stands for its own key's letters.
 - A tap that's on no key reads literally as the key with the nearest edge. Where keys overlap, the
   nearest center wins. Ties go to the earlier key.
-- A swipe is read every quarter of a key, so its literal reading may miss a clipped corner. One that's
-  over 100 keys long is read more coarsely. Its speed and pauses aren't used.
+- A swipe is read every quarter of a key, so its literal reading may miss a clipped corner or a very
+  narrow key. One that's over 100 keys long, counting any trembling, is read more coarsely. Its speed
+  and pauses aren't used.
 - After a tap, the beam always keeps the prefix that fits best, however rare its words are. After a
   swipe, it first keeps the best whole word that was followed to its end.
 - A center moves by at most 0.35 of its key's width and height. Other keys follow by a quarter, or by

@@ -69,7 +69,7 @@ scoring hasn't been tried on real people's touches.
 |-|-:|-:|-:|
 | Taps | 96.5% | 99.0% | 0.2 ms |
 | Taps with a habit that's ignored | 89.5% | 96.4% | 0.2 ms |
-| Taps with a habit that's learned | 95.4% | 99.2% | 0.2 ms |
+| Taps with a habit that's learned | 95.5% | 99.1% | 0.2 ms |
 | Swipes | 88.5% | 95.2% | 2 ms |
 | Presses on a phone keypad | 92.8% | 98.8% | 0.003 ms |
 
@@ -83,13 +83,13 @@ that memory doesn't run out. They don't say that a call ends, or how long it tak
 | Suggestions come best first, and no word comes twice. A word that the beam keeps is only left out if the list is full of words that score as well. | What an input or a weight costs, and that each word is filed under its own spelling, are only tested. So is the order of equal scores. |
 | Started words are among those ranked, unless that's turned off or the last input was a swipe. | |
 | Every finite tap is accepted, and adds one key to `literal_keys()`. If it landed on any key as drawn, that's one that it landed on. A press adds its own key, and a swipe adds the drawn keys under its samples. | Where a swipe's samples fall, and which key is read in a gap or an overlap, are only tested. |
-| `literal()` is the first letter of each of those keys, exactly as it's written there. | |
-| Undoing a tap, a press or a swipe that was just made restores the whole decoder, and so its suggestions, exactly. | An undo after `restore_offsets` is only tested. |
-| A key's learned center is always inside that key. | |
-| Nothing is learned from a press, from input after a swipe, or from a touch that's over a key from its target's learned center. | Which key is the target, and how far the centers move, are only tested. |
-| No more prefixes are kept than the beam's width, after an input or from one letter of a swipe to the next. | Which ones are kept is only tested. A bounded beam can drop the best word. |
+| `literal()` is the first letter of each of those keys, exactly as it's written there. | Where that letter ends, on a key of vowel signs or Korean letters, is only tested. |
+| Undoing a tap, a press or a swipe that was just made restores the whole decoder, and so its suggestions, exactly. The suggestions come back even if `restore_offsets` came in between. | |
+| A key's learned center is always inside that key. | Where a key's edges are is only tested. |
+| A word that was only pressed moves no key. Learning is only given a tap or a swipe's start, and nothing after a swipe. It ignores a touch that's over a key from its target's learned center. | Which key is the target, how far the centers move, and that unused keys don't drift, are only tested. |
+| No more prefixes are kept than the beam's width, after an input or from one letter of a swipe to the next. | Which ones are kept, and that none is kept twice, are only tested. A bounded beam can drop the best word. |
 | A refused input changes nothing, and only `confirm` and `restore_offsets` change the offsets. | |
-| Every index is in range and every sum fits, in the prefix tree too. Once you have a decoder, none of its calls can panic. | `swipe` has the one check below. |
+| Every index is in range and every sum fits, in the prefix tree too. Once you have a decoder, none of its calls can panic. | `swipe` has the one check below, and arguments have to fit their types. |
 
 ## What's checked at run time
 These would panic. No input is known to fail the first two.
@@ -99,11 +99,15 @@ These would panic. No input is known to fail the first two.
   and smallest floats.
 - Making a decoder also checks that there are under 2^32 letters, words and prefixes.
 - An `Offset` that you build has to be in range. One that's read from JSON is refused if it isn't.
+- `beam_width` has to be at least 1, and the `count` of suggestions at least 0. Neither may pass 2^56.
 
 ## What's only tested
 - Scores are compared with models that score every word, for taps, presses, swipes and mixes of them.
 - That the tree files each word under its spelling is tested on generated vocabularies.
-- Which prefixes a full beam keeps is tested by examples, and by accuracy on 200,000 words.
+- Which prefixes a full beam keeps is tested by examples, against a beam with no bound, and by
+  accuracy on 200,000 words, with swipes at several speeds.
+- That unused keys don't drift, and what a confirmed literal reading teaches, are tested on generated
+  taps.
 - Spelling, which vocabularies are accepted, where a key's edges are, a swipe's samples and that
   learning follows a habit are tested by examples.
 - Scripts add the package to a new program, upgrade one from the first version, run the example above
