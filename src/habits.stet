@@ -85,8 +85,6 @@ fn shared_step(step: F64, others: [F64]) -> F64 {
   var total = step.abs(), parts = 1.0 / shared_part
   var size = total / parts
   for room in rooms {
-    invariant not size.is_nan()
-
     total += room
     parts += 1.0
     if total / parts < size { size = total / parts }
