@@ -2,6 +2,7 @@
 
 import nearkeys { Decoder, Layout, Suggestion }
 import ./fixtures { offered, press_out, tap_out, weighted }
+import ./markings { Attempt, expect_alike, expect_typed_by }
 
 fn english_with(apostrophes: Str) -> Decoder {
   rows = ["q w e r t y u i o p", "a s d f g h j k l {apostrophes}", "z x c v b n m"]
@@ -35,4 +36,50 @@ test "with a key for each apostrophe, each types its own" {
   var decoder = english_with("' ’")
   press_out(edit decoder, typed)
   expect offered(decoder, 9).join(" ") == expected
+}
+
+// What's pressed for a piece of a word, by the apostrophes that the layout has.
+table Piece | text: Str | on_straight: Str | on_curly: Str | on_both: Str | on_neither: Str {
+  a         | "a"       | "a"              | "a"           | "a"          | "a"
+  b         | "b"       | "b"              | "b"           | "b"          | "b"
+  straight  | "'"       | "'"              | "’"           | "'"          | ""
+  curly     | "’"       | "'"              | "’"           | "’"          | ""
+  opening   | "‘"       | "'"              | "’"           | "'"          | ""
+  modifier  | "\u{2bc}" | "'"              | "’"           | "'"          | ""
+}
+
+// Each word ends in a letter, so that something is left of it on every layout.
+fn written(pieces: [Piece?], form: fn(Piece) -> Text) -> Text {
+  pieces.filter_map(it => it).map(form).join("") + "a"
+}
+
+test "any word is typed with the apostrophes that the layout has" (words: List<[Piece?; 4]>) {
+  for apostrophes in ["'", "’", "' ’", "’ '", ""] {
+    keys_for = Map.of(
+      words,
+      word => (
+        written(word, it => it.text),
+        written(word, it => match apostrophes {
+          "'" => it.on_straight
+          "’" => it.on_curly
+          "" => it.on_neither
+          else => it.on_both
+        }),
+      ),
+    )
+
+    expect_typed_by(Layout.of_rows(["a b {apostrophes}"], 20.0, 30.0), keys_for)
+  }
+}
+
+test "a lone apostrophe offers and learns the same, whichever way it's marked" (
+  words: List<[Piece?; 4]>,
+  attempts: List<Attempt>,
+) {
+  // It has a key of its own, or shares two, or is among keys that read as several characters.
+  for row in ["a ' b c d e", "a' 'b b c d e", "a ' b g\u{303} कि \u{301}"] {
+    straight = Layout.of_rows([row], 20.0, 30.0)
+    curly = Layout.of_rows([row.replace("'", "’")], 20.0, 30.0)
+    expect_alike(straight, curly, words.map(word => written(word, it => it.text)), attempts)
+  }
 }

@@ -1,0 +1,77 @@
+// Checks of what a keyboard's markings decide, and of what they mustn't.
+
+import nearkeys { Decoder, Layout, Options, Point, Suggestion, Word }
+import ./fixtures { centers, offered, press_out, tap_out }
+
+// `keys_for` has each word of a list, and the keys that should type it.
+pub fn expect_typed_by(layout: Layout, keys_for: Map<Text, Text>) {
+  words = keys_for.map((text, _) => Word { text, weight: 1.0 })
+  fresh = Decoder(layout, words, Options { beam_width: 9999, completes_words: false })
+  for word, keys in keys_for {
+    alike = keys_for.keys().filter(other => keys_for[other] == keys).sorted()
+    var pressed = copy fresh, tapped = copy fresh, swiped = copy fresh
+    press_out(edit pressed, keys)
+    expect offered(pressed, words.size) == alike and pressed.literal() == keys
+
+    tap_out(edit tapped, keys)
+    expect offered(tapped, alike.size) == alike and tapped.literal() == keys
+
+    // Each tap was dead center, so a key only moves if a tap is taken to have meant another.
+    expect tapped.confirm(word) == keys.char_count() and tapped.offsets == fresh.offsets
+
+    // A swipe scores it as it would a word that's written just as the keys are marked.
+    var as_marked = Decoder(layout, [Word { text: keys, weight: 1.0 }])
+    as_marked.swipe(centers(layout, keys))
+    swiped.swipe(centers(layout, keys))
+    expect swiped.suggestions(words.size).has(Suggestion { ..as_marked.suggestions(1)[0], word })
+  }
+}
+
+pub type KeyNumber = Int where 0 <= it <= 5
+pub type Tenths = Int where -6 <= it <= 6
+pub data Touch { key: KeyNumber, right: Tenths, down: Tenths }
+pub type Gesture = tap(Touch) | press(KeyNumber) | swipe(Touch, Touch)
+
+// The same text is confirmed on both keyboards, unless it's each one's own literal reading.
+pub type Choice = best | first_literal | second_literal | own_literal
+pub data Attempt { gestures: [Gesture?; 4], choice: Choice }
+
+// Types the same on two layouts of six keys, which have to offer and learn just the same.
+pub fn expect_alike(first: Layout, second: Layout, texts: [Text], attempts: [Attempt]) {
+  words = texts.map(text => Word { text, weight: 1.0 })
+  for beam_width in [2, 256] {
+    var pair = [first, second].map(layout => Decoder(layout, words, Options { beam_width }))
+    for attempt in attempts {
+      for gesture in attempt.gestures.filter_map(it => it) {
+        for edit decoder in pair { make(edit decoder, gesture) }
+        expect pair[0].suggestions(words.size) == pair[1].suggestions(words.size)
+      }
+
+      chosen = pair.map(decoder => match attempt.choice {
+        :best => offered(decoder, 1).join("")
+        :first_literal => pair[0].literal()
+        :second_literal => pair[1].literal()
+        :own_literal => decoder.literal()
+      })
+
+      learned = [0, 1].map(side => pair[side].confirm(chosen[side]))
+      expect learned[0] == learned[1] and pair[0].offsets == pair[1].offsets
+    }
+  }
+}
+
+fn make(edit decoder: Decoder, gesture: Gesture) {
+  match gesture {
+    :tap(touch) => decoder.tap(touch.on(decoder.layout))
+    :press(key) => decoder.press(key)
+    :swipe(start, end) => decoder.swipe([start.on(decoder.layout), end.on(decoder.layout)])
+  }
+}
+
+fn Touch.on(self, layout: Layout) -> Point {
+  key = layout.keys[@key]
+  Point {
+    x: key.center.x + key.width * F64(@right) / 10.0,
+    y: key.center.y + key.height * F64(@down) / 10.0,
+  }
+}
