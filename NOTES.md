@@ -11,8 +11,8 @@
 - Should a word be refused if it has a symbol with no key? We leave the symbol out, as for
   punctuation, so c types "c++" and m types "m²". Refusing would reject lists that load today.
 - Should spelling follow a language's own rules? We pair I with i, so a Turkish key marked İ doesn't
-  type i. A key marked ’ doesn't type a straight apostrophe. Korean words need keys with the joining
-  letters (from U+1100), and not ㄱ or ㅏ. The caller could instead give us a table of equivalents.
+  type i. Korean words need keys with the joining letters (from U+1100), and not ㄱ or ㅏ. The caller
+  could instead give us a table of equivalents.
 
 ## Rules that must always hold
 1. I'm never offered a word that isn't in the vocabulary.
@@ -27,6 +27,10 @@
 8. Nothing that I type ends my program in the middle of a word.
 9. I can add the package to a new program as the README says, and run its example, with no error on
    the way. Upgrading passes too, and neither needs an extra step, option or grant.
+10. I get each suggestion exactly as my list has it, and the literal reading exactly as my keys are
+    marked.
+11. A keyboard with one apostrophe key offers the same words with the same scores, and learns the
+    same, whether that key is marked ' or ’.
 
 ## Other rules
 - Each tap or press is exactly one letter, so a missed or an extra one isn't corrected.
@@ -37,6 +41,7 @@
   that only has marks, such as vowel signs, reads as the first of them.
 - Confirming an unknown word doesn't add it to the vocabulary.
 - Whatever has no key is left out of a word's spelling, unless it's a letter or a decimal digit.
+- A word's other marks like an apostrophe, such as ‘ and ʼ, are typed as ' is, unless they have a key.
 - A word that's listed twice gets the sum of its weights. "US" and "us" are different words.
 - Equal scores go to the heavier word, and then to the text that sorts first by its bytes.
 - A started word has to be about 55 times as heavy to beat a finished one. A word isn't completed

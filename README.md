@@ -42,7 +42,10 @@ demo/main.stet also shows a swipe, a phone keypad and learning. Build it with
 | `Options { beam_width, completes_words }` | How many prefixes are kept (256), and whether started words are completed (true). With only two or three keys, widen the beam, or rare words may be dropped. |
 
 Case is ignored. Accents and punctuation are only typed if the layout has keys for them, so the
-keyboard above offers "café" for `cafe` and "don't" for `dont`.
+keyboard above offers "café" for `cafe` and "don't" for `dont`. A suggestion is always written as
+your list has it, and the literal reading as your keys are marked.
+- If a layout has just one of `'` and `’`, that key types both. If it has both, each types its own.
+  If it has neither, both are left out.
 
 ## Typing a word
 | Call | What it does |

@@ -246,7 +246,9 @@ pub fn Decoder.confirm(edit self, word: Str) -> ignorable Int {
 fn Decoder.letters_meant(self, word: Str) -> List<Letter>? {
   claim if result is some(spelling) { @alphabet.has_all(spelling) }
 
-  if word != @literal() { return @alphabet.spell(word) }
+  // Whether a word is the literal reading mustn't depend on which way the keys are marked.
+  pairing = @alphabet.pairing
+  if pairing.unified(word) != pairing.unified(@literal()) { return @alphabet.spell(word) }
 
   var spelling = List<Letter>()
   for key in @literal_keys() {

@@ -3,21 +3,27 @@
 import text_search
 import unicode
 import ./layout { Layout, is_mark }
+import ./pairing { Pairing }
 
 // A letter's position in its alphabet. Upper and lower case are the same letter.
 pub type Letter = u32
 
 // `keys` has the numbers of the keys that type each letter.
-pub type Alphabet { letters: Map<Char, Letter>, pub readonly keys: List<List<Int>> }
+pub type Alphabet {
+  pub readonly pairing: Pairing,
+  letters: Map<Char, Letter>,
+  pub readonly keys: List<List<Int>>,
+}
   claim every _, letter in @letters { letter < @keys.size }
   claim every numbers in @keys { numbers.size > 0 }
 
 pub fn Alphabet.new(layout: Layout) -> Alphabet {
   claim result.fits(layout.keys.size)
 
+  pairing = Pairing(layout)
   var letters = Map<Char, Letter>(), keys = List<List<Int>>()
   for number, key in layout.keys {
-    label = normalized(key.letters)
+    label = normalized(key.letters, pairing)
     for char in label.chars {
       next = u32.of(keys.size) else panic("Unicode has under 2^32 characters")
       letter = letters.get_or_insert(char, next)
@@ -26,7 +32,7 @@ pub fn Alphabet.new(layout: Layout) -> Alphabet {
     }
   }
 
-  Alphabet { letters, keys }
+  Alphabet { pairing, letters, keys }
 }
 
 // Returns the letters that a person types for a word, or none if it can't be typed. Whatever has no
@@ -50,7 +56,7 @@ pub fn Alphabet.spell(self, word: Str) -> List<Letter>? {
 // one that has, so ệ is ê and a dot on a Vietnamese keyboard.
 fn Alphabet.parts_of(self, word: Str) -> List<Char> {
   var split = ""
-  text = normalized(word)
+  text = normalized(word, @pairing)
   for char in text.chars {
     if @letters.has(char) { split.push_char(char) } else { split.add(unicode.nfd("{char}")) }
   }
@@ -71,7 +77,7 @@ fn Alphabet.parts_of(self, word: Str) -> List<Char> {
 }
 
 // Returns what's typed in place of a character that has no key, and that Unicode doesn't take
-// apart, such as ø, ß or a curly apostrophe.
+// apart, such as ø or ß.
 fn Alphabet.substitute(self, char: Char) -> List<Letter>? {
   claim if result is some(spelling) { @has_all(spelling) }
 
@@ -88,7 +94,9 @@ fn Alphabet.substitute(self, char: Char) -> List<Letter>? {
   spelling
 }
 
-fn normalized(text: Str) -> Text { unicode.fold_simple(unicode.nfc(text)) }
+fn normalized(text: Str, pairing: Pairing) -> Text {
+  unicode.fold_simple(pairing.unified(unicode.nfc(text)))
+}
 
 // Whether every key that it names is in a layout of this size.
 pub spec fn Alphabet.fits(self, key_count: Int) -> Bool {

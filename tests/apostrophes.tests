@@ -83,3 +83,10 @@ test "a lone apostrophe offers and learns the same, whichever way it's marked" (
     expect_alike(straight, curly, words.map(word => written(word, it => it.text)), attempts)
   }
 }
+
+test "what I tapped teaches a key at a time, whichever apostrophe I confirm it with" {
+  key = each("'", "’")
+  var decoder = Decoder(Layout.of_rows(["a {key} b g\u{303}"], 20.0, 30.0), [])
+  tap_out(edit decoder, "{key}ga")
+  expect decoder.confirm(each("'g\u{303}a", "’g\u{303}a")) == 3
+}
