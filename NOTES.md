@@ -10,9 +10,8 @@
   both are listed, both are offered and they look the same. We could merge them and add their weights.
 - Should a word be refused if it has a symbol with no key? We leave the symbol out, as for
   punctuation, so c types "c++" and m types "m²". Refusing would reject lists that load today.
-- Should spelling follow a language's own rules? We pair I with i, so a Turkish key marked İ doesn't
-  type i. Korean words need keys with the joining letters (from U+1100), and not ㄱ or ㅏ. The caller
-  could instead give us a table of equivalents.
+- Should spelling follow a language's own rules? Korean words need keys with the joining letters
+  (from U+1100), and not ㄱ or ㅏ. The caller could instead give us a table of equivalents.
 
 ## Rules that must always hold
 1. I'm never offered a word that isn't in the vocabulary.
@@ -31,6 +30,8 @@
     marked.
 11. A keyboard with one apostrophe key offers the same words with the same scores, and learns the
     same, whether that key is marked ' or ’.
+12. A Turkish keyboard offers the same words with the same scores, and learns the same, whether it's
+    marked in capitals or in small letters.
 
 ## Other rules
 - Each tap or press is exactly one letter, so a missed or an extra one isn't corrected.
@@ -42,6 +43,7 @@
 - Confirming an unknown word doesn't add it to the vocabulary.
 - Whatever has no key is left out of a word's spelling, unless it's a letter or a decimal digit.
 - A word's other marks like an apostrophe, such as ‘ and ʼ, are typed as ' is, unless they have a key.
+- On a Turkish layout, any accented i or I with no key, such as Î or í, is typed as the dotted letter.
 - A word that's listed twice gets the sum of its weights. "US" and "us" are different words.
 - Equal scores go to the heavier word, and then to the text that sorts first by its bytes.
 - A started word has to be about 55 times as heavy to beat a finished one. A word isn't completed

@@ -94,6 +94,7 @@ fn Alphabet.substitute(self, char: Char) -> List<Letter>? {
   spelling
 }
 
+// Accents are composed first, or the I in a decomposed İ or Î would be paired with a Turkish ı.
 fn normalized(text: Str, pairing: Pairing) -> Text {
   unicode.fold_simple(pairing.unified(unicode.nfc(text)))
 }

@@ -1,16 +1,25 @@
 // The characters that a layout's own markings make into one letter.
 
+import unicode
 import ./layout { Layout }
 
-pub type Pairing { has_one_apostrophe: Bool }
+pub type Pairing { has_one_apostrophe: Bool, is_turkish: Bool }
 
 pub fn Pairing.new(layout: Layout) -> Pairing {
-  marked = layout.keys.flat_map(key => key.letters.char_list())
-  Pairing { has_one_apostrophe: marked.has('\'') != marked.has('’') }
+  marked = layout.keys.flat_map(key => unicode.nfc(key.letters).char_list())
+  Pairing {
+    has_one_apostrophe: marked.has('\'') != marked.has('’'),
+    is_turkish: (marked.has('i') and marked.has('ı')) or (marked.has('İ') and marked.has('I')),
+  }
 }
 
-// Returns a text in the one form that it has however this keyboard is marked.
+// Returns a text in the one form that it has whichever apostrophe a lone key is marked with, and
+// whichever case a Turkish keyboard is marked in.
 pub fn Pairing.unified(self, take text: Text) -> Text {
   if @has_one_apostrophe { text = text.replace("’", "'") }
+  if @is_turkish {
+    text = unicode.fold_simple(text.replace("I", "ı").replace("İ", "i"))
+  }
+
   text
 }
