@@ -1,18 +1,5 @@
 # Notes
 
-## Open questions
-- Should a swipe's literal reading have every key that it crosses? It can skip a key that's under a
-  quarter as wide as the usual one. Exact crossings would catch that, and every clipped corner too.
-- Should presses always be able to reach every word? On three keys with 200,000 words, the default
-  beam never offers about a fifth of them. We leave it to the caller to widen the beam. The default
-  could instead grow as the keys get fewer.
-- Are "café" with a composed é and "café" with a separate accent one word? We compare bytes, so if
-  both are listed, both are offered and they look the same. We could merge them and add their weights.
-- Should a word be refused if it has a symbol with no key? We leave the symbol out, as for
-  punctuation, so c types "c++" and m types "m²". Refusing would reject lists that load today.
-- Should spelling follow a language's own rules? Korean words need keys with the joining letters
-  (from U+1100), and not ㄱ or ㅏ. The caller could instead give us a table of equivalents.
-
 ## Rules that must always hold
 1. I'm never offered a word that isn't in the vocabulary.
 2. I can always get exactly what I tapped, whatever the vocabulary holds and whatever has been learned.
@@ -41,7 +28,6 @@
 - A key's literal reading keeps its case, and any marks on its first letter that don't compose. A key
   that only has marks, such as vowel signs, reads as the first of them.
 - Confirming an unknown word doesn't add it to the vocabulary.
-- Whatever has no key is left out of a word's spelling, unless it's a letter or a decimal digit.
 - A word's other marks like an apostrophe, such as ‘ and ʼ, are typed as ' is, unless they have a key.
 - On a Turkish layout, any accented i or I with no key, such as Î or í, is typed as the dotted letter.
 - A word that's listed twice gets the sum of its weights. "US" and "us" are different words.

@@ -49,6 +49,11 @@ your list has it, and the literal reading as your keys are marked.
 - On a layout that has both i and ı, or both İ and I, the capital of i is İ and the capital of ı is I,
   on the keys and in every word. So "India" begins with ı there. An î with no key is typed as the
   dotted letter.
+- Words that differ in their bytes are different words, even if they look alike. Put your list's
+  accents into one form, for example with `unicode.nfc`, or "café" may be offered in both.
+- A symbol with no key is left out, so `c` types "c++". A letter or a decimal digit has to be typed.
+- There's no table of equivalents. Korean words need keys with the joining letters (from U+1100), and
+  are refused on keys marked ㄱ and ㅏ.
 
 ## Typing a word
 | Call | What it does |
