@@ -3,12 +3,12 @@
 ## Rules that must always hold
 1. I'm never offered a word that isn't in the vocabulary.
 2. I can always get exactly what I tapped, whatever the vocabulary holds and whatever has been learned.
-3. Undoing a tap gives me back exactly the suggestions that I had before it.
+3. Undoing any input gives me back exactly the suggestions that I had, corrections included.
 4. However I type, learning never moves a key's center outside that key.
 5. Of the words that the beam keeps, the one that best fits my input and its weight comes first, and
    no word is offered twice.
 6. However large the vocabulary, no more hypotheses are kept than the beam allows, for a tap or for
-   any letter of a swipe.
+   any letter of a swipe. Its width applies to each number of slips separately.
 7. Input that's refused changes nothing, and only a word that I confirm teaches the keyboard.
 8. Nothing that I type ends my program in the middle of a word.
 9. I can add the package to a new program as the README says, and run its example, with no error on
@@ -19,9 +19,22 @@
     same, whether that key is marked ' or ’.
 12. A Turkish keyboard offers the same words with the same scores, and learns the same, whether it's
     marked in capitals or in small letters.
+13. Correcting only adds. For the same input and learned offsets, at any beam width, every word that I
+    can be offered with `max_slips` at 0 is still offered if I ask for enough, with at least the same
+    score.
+14. No suggestion has more slips than I allowed, or more than one for every two inputs.
 
 ## Other rules
-- Each tap or press is exactly one letter, so a missed or an extra one isn't corrected.
+- With `max_slips` at 0, each tap or press is exactly one letter. At 1 or 2, that many missed, extra,
+  swapped or wrong inputs are corrected, at 7 off the score for each, unless the word has a swipe.
+- A word is offered by the best of its readings that the beam kept: the highest score, then the fewest
+  slips, then finished before started.
+- Confirming a word whose best reading has a slip teaches nothing, unless it's the literal reading.
+  That's the best of all its readings, whatever the beam kept, so after a full beam it can differ from
+  the one that was offered.
+- That reading goes by the rules for suggestions: inputs keep the scores that they had when they were
+  entered, each slip takes two inputs, and a started word only counts if words are completed. A word
+  with no reading at all teaches as it does with `max_slips` at 0.
 - A letter is one Unicode character once accents are composed, so a key marked "ch" types c or h.
 - A shared key reads literally as its first letter, and a swipe as the keys that it crosses.
 - The literal reading follows the keys as drawn, whatever has been learned.
@@ -35,14 +48,14 @@
 - A started word has to be about 55 times as heavy to beat a finished one. A word isn't completed
   straight after a swipe, but is again once a tap or a press follows.
 - A tap can stand for any letter, and all misses of about two keys or more cost the same. A press
-  only stands for its own key's letters.
+  only stands for its own key's letters, or else it's a slip.
 - A tap that's on no key reads literally as the key with the nearest edge. Where keys overlap, the
   nearest center wins. Ties go to the earlier key.
 - A swipe is read every quarter of a key, so its literal reading may miss a clipped corner or a very
   narrow key. One that's over 100 keys long, counting any trembling, is read more coarsely. Its speed
   and pauses aren't used.
-- After a tap, the beam always keeps the prefix that fits best, however rare its words are. After a
-  swipe, it first keeps the best whole word that was followed to its end.
+- After a tap, the beam always keeps the prefix that fits best with each number of slips, however rare
+  its words are. After a swipe, it first keeps the best whole word that was followed to its end.
 - A center moves by at most 0.35 of its key's width and height. Other keys follow by a quarter, or by
   less if some of them would pass that limit, so that rarely used keys don't drift.
 - Nothing is learned from a press, from a touch that's over a key from its target, or from a confirmed
