@@ -6,12 +6,13 @@ pub module
 must only panic explicitly
 
 import ./src/alphabet { Alphabet, Letter }
-import ./src/beam as beams { Hypothesis }
+import ./src/beam as beams
 import ./src/costs { Cost }
 import ./src/habits
 import ./src/layout as layouts
 import ./src/prefix_tree { PrefixTree }
 import ./src/ranking { Match }
+import ./src/slips { Stage }
 import ./src/stroke { Scale }
 import ./src/swipe { Swipe }
 import ./src/vocabulary as vocabularies { Vocabulary, is_listed }
@@ -24,13 +25,18 @@ pub type Word = vocabularies.Word
 pub type VocabularyError = vocabularies.VocabularyError
 pub type Offset = habits.Offset
 pub type BeamWidth = beams.Width
+pub type Slips = slips.Slips
 
 pub data Options {
-  // How many prefixes are kept after each input. A wider beam is slower, and misses fewer words.
+  // How many prefixes are kept after each input, for each number of slips. A wider beam is slower,
+  // and misses fewer words.
   beam_width: BeamWidth = 256,
 
   // Whether to suggest words that have only been started.
   completes_words: Bool = true,
+
+  // The most missed, extra, swapped or wrong inputs that are corrected in a word: 0, 1 or 2.
+  max_slips: Slips = 0,
 }
 
 // One thing that a person did.
@@ -64,10 +70,13 @@ pub data Suggestion {
 
   // Whether the word goes on past what's been typed.
   is_completion: Bool,
+
+  // How many slips were corrected to read the input as this word.
+  slips: Slips = 0,
 }
 
-// Each input keeps the beam that it led to, so undoing one works nothing out again.
-type Step { input: Input, literal_keys: List<Int>, beam: List<Hypothesis> }
+// Each input keeps the beams that it led to, so undoing one works nothing out again.
+type Step { input: Input, literal_keys: List<Int>, stage: Stage }
 
 // One person's keyboard, and the word that they're typing. Copies share the vocabulary's memory.
 pub type Decoder {
@@ -77,16 +86,22 @@ pub type Decoder {
   alphabet: Alphabet,
   vocabulary: Frozen<Vocabulary>,
   tree: Frozen<PrefixTree>,
+  start: Stage,
   steps: List<Step> = [],
 }
   claim @offsets.size == @layout.keys.size
-  claim every step in @steps { step.beam.size <= @options.beam_width }
+  claim every step in @steps { step.stage.beams.size <= @options.max_slips + 1 }
+  claim every step in @steps {
+    step.stage.beams.all(beam => beam.size <= @options.beam_width)
+  }
   claim every step in @steps { step.literal_keys.all(key => 0 <= key < @layout.keys.size) }
   claim every step in @steps { is_finite(step.input) }
   // Every number that stands for a key, a letter, a word or a prefix is in range.
   claim @alphabet.fits(@layout.keys.size) and @tree.value.fits(@alphabet.keys.size)
   claim @tree.word_costs.size == @vocabulary.words.size
-  claim every step in @steps { beams.is_sound(step.beam, @tree.value) }
+  claim every step in @steps {
+    step.stage.beams.all(beam => beams.is_sound(beam, @tree.value))
+  }
   claim every pub method {
     identical(@vocabulary, old @vocabulary)
       and identical(@layout, old @layout)
@@ -106,6 +121,7 @@ pub fn Decoder.new(take layout: Layout, words: [Word], options: Options = Option
   vocabulary = Vocabulary(words)
   tree = PrefixTree(vocabulary, alphabet)
   offsets = List.filled(layout.keys.size, Offset {})
+  start = slips.start(tree, alphabet.keys.size, options.max_slips, options.beam_width)
   Decoder {
     layout,
     offsets,
@@ -113,6 +129,7 @@ pub fn Decoder.new(take layout: Layout, words: [Word], options: Options = Option
     alphabet,
     vocabulary: Frozen.of(vocabulary),
     tree: Frozen.of(tree),
+    start,
   }
 }
 
@@ -134,8 +151,8 @@ pub fn Decoder.tap(edit self, point: Point) fails InputError {
   if not point.is_finite() { fail :not_finite }
   key_costs = @learned_keys().map(key => costs.of_touch(key, point))
   letter_costs = @alphabet.keys.map(keys => keys.map(key => key_costs[key]).min())
-  beam = beams.advance(@beam(), @tree.value, letter_costs, @options.beam_width)
-  @steps.push(Step { input: :tap(point), literal_keys: [@layout.key_at(point)], beam })
+  stage = @next_stage(letter_costs)
+  @steps.push(Step { input: :tap(point), literal_keys: [@layout.key_at(point)], stage })
 }
 
 // Adds one letter, which is certain to be on this key, as with a remote control or a switch. `key`
@@ -148,8 +165,8 @@ pub fn Decoder.press(edit self, key: Int) fails InputError {
 
   if not 0 <= key < @layout.keys.size { fail :no_such_key(key) }
   letter_costs = @alphabet.keys.map(keys => if keys.has(key) { some(0) } else { none })
-  beam = beams.advance(@beam(), @tree.value, letter_costs, @options.beam_width)
-  @steps.push(Step { input: :press(key), literal_keys: [key], beam })
+  stage = @next_stage(letter_costs)
+  @steps.push(Step { input: :press(key), literal_keys: [key], stage })
 }
 
 // Adds one or more letters, whose keys the path passes in order. `path` runs from where the finger
@@ -174,11 +191,13 @@ pub fn Decoder.swipe(edit self, path: [Point]) fails InputError {
   scale = Scale(@layout)
   samples = stroke.resample(path, scale) else fail :swipe_too_long
 
+  // Only the beam with no slips goes on, so nothing is corrected for the rest of the word either.
   var scorer = Swipe(samples, @learned_keys(), scale)
-  beam = scorer.advance(@beam(), @tree.value, @alphabet, @options.beam_width)
+  beam =
+    scorer.advance(@stage_after(@steps.size).beams[0], @tree.value, @alphabet, @options.beam_width)
   var literal_keys = samples.map(sample => @layout.key_at(sample))
   literal_keys.dedup()
-  @steps.push(Step { input: :swipe(path), literal_keys, beam })
+  @steps.push(Step { input: :swipe(path), literal_keys, stage: Stage { beams: [beam] } })
 }
 
 // Takes back the last input, and returns it. Returns none if nothing has been typed.
@@ -323,7 +342,7 @@ pub fn Decoder.suggestions(self, count: Size) -> List<Suggestion> {
 
   // A finger that's lifted has reached the end of its word.
   completes = @options.completes_words and step.input is not :swipe(_)
-  matches = ranking.best_matches(step.beam, @tree.value, count, completes)
+  matches = ranking.best_matches(step.stage.allowed(@steps.size), @tree.value, count, completes)
   prove every found in matches {
     every other: Match {
       if found.cost <= other.cost { costs.score(found.cost) >= costs.score(other.cost) }
@@ -336,6 +355,7 @@ pub fn Decoder.suggestions(self, count: Size) -> List<Suggestion> {
     word: @vocabulary.words[found.rank].text,
     score: costs.score(found.cost),
     is_completion: found.is_completion,
+    slips: found.slips,
   })
 }
 
@@ -356,7 +376,14 @@ pub fn Decoder.literal(self) -> Text {
   text
 }
 
-fn Decoder.beam(self) -> List<Hypothesis> { @steps.last()?.beam else beams.start(@tree.value) }
+fn Decoder.stage_after(self, input_count: Int) -> read Stage {
+  if input_count > 0 { @steps[input_count - 1].stage } else { @start }
+}
+
+fn Decoder.next_stage(self, take letter_costs: List<Cost?>) -> Stage {
+  earlier = @stage_after(@steps.size - 1)
+  @stage_after(@steps.size).advance(earlier, @tree.value, letter_costs, @options.beam_width)
+}
 
 pub spec fn Decoder.knows_only(self, words: [Word]) -> Bool {
   every word in @vocabulary.words { is_listed(word.text, words) }
@@ -368,7 +395,8 @@ spec fn Decoder.keeps(self, it: Match) -> Bool {
   completes = @options.completes_words and step.input is :tap(_) | :press(_)
   it.rank < @vocabulary.words.size
     and it.cost >= 0
-    and ranking.is_candidate(it, step.beam, @tree.value, completes)
+    and 2 * it.slips <= @steps.size
+    and ranking.is_candidate(it, step.stage.beams, @tree.value, completes)
 }
 
 spec fn Decoder.is_shown_as(self, it: Match, suggestion: Suggestion) -> Bool {
@@ -377,6 +405,7 @@ spec fn Decoder.is_shown_as(self, it: Match, suggestion: Suggestion) -> Bool {
     and suggestion.word == @vocabulary.words[it.rank].text
     and identical(suggestion.score, costs.score(it.cost))
     and suggestion.is_completion == it.is_completion
+    and suggestion.slips == it.slips
 }
 
 spec fn begins_at(input: Input, touch: Point) -> Bool {

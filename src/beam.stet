@@ -3,11 +3,13 @@
 import ./costs { Cost }
 import ./prefix_tree { NodeId, PrefixTree, Rank }
 
-// The most hypotheses that are kept after each input.
+// The most hypotheses that are kept after each input, for each number of slips.
 pub type Width = Size where it >= 1
 
 // `cost` is how badly the input fits the prefix. It leaves out the weights of the words.
 pub data Hypothesis { node: NodeId, cost: Cost }
+
+pub type Beam = List<Hypothesis>
 
 // Whether each prefix is in the tree, with a cost that can't overflow.
 pub spec fn is_sound(beam: [Hypothesis], tree: PrefixTree) -> Bool {
@@ -19,13 +21,17 @@ pub spec fn is_sound(beam: [Hypothesis], tree: PrefixTree) -> Bool {
 // A node comes after its parent, so its position is at least its number of letters.
 pub spec fn cost_limit(node: NodeId) -> Int { Int(node) * costs.most_per_letter }
 
+pub spec fn are_bounded(letter_costs: [Cost?]) -> Bool {
+  every cost in letter_costs { 0 <= (cost else 0) <= costs.most_per_letter }
+}
+
 pub fn start(tree: PrefixTree) -> List<Hypothesis> {
   claim is_sound(result, tree)
 
   if tree.root() is some(node) { [Hypothesis { node, cost: 0 }] } else { [] }
 }
 
-// Extends each hypothesis by one letter. A letter whose cost is none is ruled out.
+// Extends each hypothesis by one letter, and keeps the best.
 pub fn advance(
   beam: [Hypothesis],
   tree: PrefixTree,
@@ -33,9 +39,19 @@ pub fn advance(
   width: Width,
 ) -> List<Hypothesis> {
   proved require is_sound(beam, tree), tree.fits(letter_costs.size)
-  proved require every cost in letter_costs { 0 <= (cost else 0) <= costs.most_per_letter }
+  proved require are_bounded(letter_costs)
 
   claim result.size <= width
+  claim is_sound(result, tree)
+
+  pruned(extended(beam, tree, letter_costs), tree, width)
+}
+
+// Extends each hypothesis by one letter. A letter whose cost is none is ruled out.
+pub fn extended(beam: [Hypothesis], tree: PrefixTree, letter_costs: [Cost?]) -> List<Hypothesis> {
+  proved require is_sound(beam, tree), tree.fits(letter_costs.size)
+  proved require are_bounded(letter_costs)
+
   claim is_sound(result, tree)
 
   var longer = List<Hypothesis>()
@@ -48,7 +64,7 @@ pub fn advance(
     }
   }
 
-  pruned(longer, tree, width)
+  longer
 }
 
 // Keeps the hypotheses that lead to the cheapest words. The one that fits the input best comes

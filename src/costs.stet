@@ -15,6 +15,9 @@ pub const unit = 1000.0
 // A word that's only been started has to be about 55 times as heavy to beat a finished one.
 pub const completion: Cost = 4000
 
+// What each missed, extra, swapped or wrong input costs.
+pub const slip: Cost = 7000
+
 // No letter adds more than this to a prefix's cost. It's there so that sums fit.
 pub const most_per_letter: Cost = 1 << 24
 

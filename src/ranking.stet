@@ -1,38 +1,34 @@
-// Turns a beam into ranked words.
+// Turns the beams, one for each number of slips, into ranked words.
 
-import ./beam { Hypothesis, is_sound }
+import ./beam { Beam, Hypothesis, is_sound }
 import ./costs { Cost }
 import ./prefix_tree { NodeId, PrefixTree, Rank }
+import ./slips { Slips }
 
-pub data Match { cost: Cost, rank: Rank, is_completion: Bool }
+pub data Match { cost: Cost, rank: Rank, slips: Slips, is_completion: Bool }
 
 // Either one word, or all the words of a subtree, of which `best` is the best.
 type Lead { best: Match, subtree: NodeId? }
 
 // Returns the `count` cheapest words, each only once. A subtree is only opened when its best word
 // is next in line, so the work depends on `count`, and not on how many words have the prefix.
-pub fn best_matches(
-  beam: [Hypothesis],
-  tree: PrefixTree,
-  count: Size,
-  completes: Bool,
-) -> List<Match> {
-  proved require is_sound(beam, tree)
+pub fn best_matches(beams: [Beam], tree: PrefixTree, count: Size, completes: Bool) -> List<Match> {
+  proved require beams.size <= 3, every beam in beams { is_sound(beam, tree) }
 
   claim result.size <= count
   claim every found in result { found.rank < tree.word_costs.size and found.cost >= 0 }
   claim are_distinct(result)
   claim are_in_order(result)
-  claim every found in result { is_candidate(found, beam, tree, completes) }
+  claim every found in result { is_candidate(found, beams, tree, completes) }
 
   // A word is only left out if the list is full of words that cost no more.
   claim every other: Match {
-    if is_candidate(other, beam, tree, completes) {
+    if is_candidate(other, beams, tree, completes) {
       has_word(result, other) or (result.size == count and come_before(result, other))
     }
   }
 
-  var leads = first_leads(beam, tree, completes)
+  var leads = first_leads(beams, tree, completes)
   var matches = List<Match>(), seen = Set<Rank>()
   while matches.size < count and next_match(edit leads, tree) is some(next) {
     invariant every rank: Rank {
@@ -44,13 +40,13 @@ pub fn best_matches(
     // Nothing that's still to come is cheaper than what's been taken.
     invariant every other: Match {
       if is_pending(other, leads.items(), tree) {
-        is_candidate(other, beam, tree, completes) and come_before(matches, other)
+        is_candidate(other, beams, tree, completes) and come_before(matches, other)
       }
     }
 
     // No word is lost on the way.
     invariant every other: Match {
-      if is_candidate(other, beam, tree, completes) {
+      if is_candidate(other, beams, tree, completes) {
         is_pending(other, leads.items(), tree) or has_word(matches, other)
       }
     }
@@ -61,19 +57,22 @@ pub fn best_matches(
   matches
 }
 
-fn first_leads(beam: [Hypothesis], tree: PrefixTree, completes: Bool) -> Heap<Lead> {
-  proved require is_sound(beam, tree)
+fn first_leads(beams: [Beam], tree: PrefixTree, completes: Bool) -> Heap<Lead> {
+  proved require beams.size <= 3, every beam in beams { is_sound(beam, tree) }
 
   claim are_sound(result.items(), tree)
   claim every it: Match {
-    is_pending(it, result.items(), tree) == is_candidate(it, beam, tree, completes)
+    is_pending(it, result.items(), tree) == is_candidate(it, beams, tree, completes)
   }
 
   var leads = Heap<Lead>()
-  for hypothesis in beam {
-    add_words(edit leads, tree, hypothesis.node, hypothesis.cost, is_completion: false)
-    if completes {
-      add_children(edit leads, tree, hypothesis.node, hypothesis.cost + costs.completion)
+  for slips, beam in beams {
+    for hypothesis in beam {
+      cost = hypothesis.cost + slips * costs.slip
+      add_words(edit leads, tree, hypothesis.node, cost, slips, is_completion: false)
+      if completes {
+        add_children(edit leads, tree, hypothesis.node, cost + costs.completion, slips)
+      }
     }
   }
 
@@ -107,8 +106,8 @@ fn next_match(edit leads: Heap<Lead>, tree: PrefixTree) -> Match? {
 
     node = lead.subtree else return lead.best
     input_cost = lead.best.cost - tree.nodes[node].best_cost
-    add_words(edit leads, tree, node, input_cost, is_completion: true)
-    add_children(edit leads, tree, node, input_cost)
+    add_words(edit leads, tree, node, input_cost, lead.best.slips, is_completion: true)
+    add_children(edit leads, tree, node, input_cost, lead.best.slips)
   }
 
   none
@@ -154,6 +153,7 @@ fn add_words(
   tree: PrefixTree,
   node: NodeId,
   input_cost: Cost,
+  slips: Slips,
   is_completion: Bool,
 ) {
   spec given = (old leads).items()
@@ -165,16 +165,23 @@ fn add_words(
   claim every it: Match {
     is_pending(it, leads.items(), tree)
       == (is_pending(it, given, tree)
-        or (tree.ends_at(Int(node), it.rank) and it.is_priced(input_cost, is_completion, tree)))
+        or (tree.ends_at(Int(node), it.rank)
+          and it.is_priced(input_cost, slips, is_completion, tree)))
   }
 
   for rank in tree.words_at(node) {
-    best = Match { cost: input_cost + tree.word_costs[rank], rank, is_completion }
+    best = Match { cost: input_cost + tree.word_costs[rank], rank, slips, is_completion }
     add_lead(edit leads, tree, Lead { best, subtree: none })
   }
 }
 
-fn add_children(edit leads: Heap<Lead>, tree: PrefixTree, parent: NodeId, input_cost: Cost) {
+fn add_children(
+  edit leads: Heap<Lead>,
+  tree: PrefixTree,
+  parent: NodeId,
+  input_cost: Cost,
+  slips: Slips,
+) {
   spec given = (old leads).items()
 
   proved require Int(parent) < tree.nodes.size, 0 <= input_cost <= most_input_cost
@@ -184,35 +191,51 @@ fn add_children(edit leads: Heap<Lead>, tree: PrefixTree, parent: NodeId, input_
   claim every it: Match {
     is_pending(it, leads.items(), tree)
       == (is_pending(it, given, tree)
-        or (tree.ends_below(Int(parent), it.rank) and it.is_priced(input_cost, true, tree)))
+        or (tree.ends_below(Int(parent), it.rank) and it.is_priced(input_cost, slips, true, tree)))
   }
 
   children = tree.nodes[parent].children
   for at in children.start..children.end {
     child = tree.nodes[at]
-    best = Match { cost: input_cost + child.best_cost, rank: child.best_rank, is_completion: true }
+    best = Match {
+      cost: input_cost + child.best_cost,
+      rank: child.best_rank,
+      slips,
+      is_completion: true,
+    }
+
     add_lead(edit leads, tree, Lead { best, subtree: NodeId(at) })
   }
 }
 
 fn is_better(a: Lead, b: Lead) -> Bool {
-  (a.best.cost, a.best.rank, a.best.is_completion)
-    < (b.best.cost, b.best.rank, b.best.is_completion)
+  (a.best.cost, a.best.rank, a.best.slips, a.best.is_completion)
+    < (b.best.cost, b.best.rank, b.best.slips, b.best.is_completion)
 }
 
-// Whether a match is a word that the beam has spelled or begun, at what it costs that way.
-pub spec fn is_candidate(it: Match, beam: [Hypothesis], tree: PrefixTree, completes: Bool) -> Bool {
-  any prefix in beam {
-    (tree.ends_at(Int(prefix.node), it.rank) and it.is_priced(prefix.cost, false, tree))
-      or (completes
-        and tree.ends_below(Int(prefix.node), it.rank)
-        and it.is_priced(prefix.cost + costs.completion, true, tree))
-  }
+// Whether a match is a word that a beam has spelled or begun, at what it costs that way.
+pub spec fn is_candidate(it: Match, beams: [Beam], tree: PrefixTree, completes: Bool) -> Bool {
+  it.slips < beams.size and any prefix in beams[it.slips] { it.follows(prefix, tree, completes) }
 }
 
-spec fn Match.is_priced(self, input_cost: Int, is_completion: Bool, tree: PrefixTree) -> Bool {
+spec fn Match.follows(self, prefix: Hypothesis, tree: PrefixTree, completes: Bool) -> Bool {
+  cost = prefix.cost + @slips * costs.slip
+  (tree.ends_at(Int(prefix.node), @rank) and @is_priced(cost, @slips, false, tree))
+    or (completes
+      and tree.ends_below(Int(prefix.node), @rank)
+      and @is_priced(cost + costs.completion, @slips, true, tree))
+}
+
+spec fn Match.is_priced(
+  self,
+  input_cost: Int,
+  slips: Int,
+  is_completion: Bool,
+  tree: PrefixTree,
+) -> Bool {
   @rank < tree.word_costs.size
     and @cost == input_cost + tree.word_costs[@rank]
+    and @slips == slips
     and @is_completion == is_completion
 }
 
@@ -247,7 +270,7 @@ spec fn Lead.stands_for(self, it: Match, tree: PrefixTree) -> Bool {
   node = @subtree else return it == @best
   if not (tree.ends_at(Int(node), it.rank) or tree.ends_below(Int(node), it.rank)) { return false }
   proof prefix_tree.best_cost_is_least(tree, Int(node), it.rank)
-  it.is_priced(@best.cost - tree.nodes[node].best_cost, true, tree)
+  it.is_priced(@best.cost - tree.nodes[node].best_cost, @best.slips, true, tree)
 }
 
 // More than any hypothesis costs, with room for a word's cost to be added.

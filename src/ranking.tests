@@ -8,7 +8,7 @@ fn ranked(count: Size, completes: Bool) -> List<(Text, Cost, Bool)> {
   vocabulary = Vocabulary(pairs.map(((text, weight)) => Word { text, weight }))
   tree = PrefixTree(vocabulary, Alphabet(Layout.of_rows(["a b"], 1.0, 1.0)))
   hypotheses = beam.start(tree) + beam.advance(beam.start(tree), tree, [7, none], 1)
-  best_matches(hypotheses, tree, count, completes)
+  best_matches([hypotheses], tree, count, completes)
     .map(it => (copy vocabulary.words[it.rank].text, it.cost, it.is_completion))
 }
 

@@ -1,0 +1,108 @@
+import nearkeys { Decoder, Layout, Options, Slips, Suggestion, Word }
+import ./fixtures { centers, even, press_out, tap_out, weighted }
+
+fn correcting(words: [Word], options: Options = Options { max_slips: 1 }) -> Decoder {
+  rows = ["q w e r t y u i o p", "a s d f g h j k l", "z x c v b n m"]
+  Decoder(Layout.of_rows(rows, 20.0, 30.0), words, options)
+}
+
+fn tapped(take decoder: Decoder, letters: Str) -> List<Suggestion> {
+  tap_out(edit decoder, letters)
+  decoder.suggestions(9)
+}
+
+fn pressed(take decoder: Decoder, letters: Str) -> List<Suggestion> {
+  press_out(edit decoder, letters)
+  decoder.suggestions(9)
+}
+
+fn finished(word: Str, score: F64, slips: Slips) -> Suggestion {
+  Suggestion { word, score, is_completion: false, slips }
+}
+
+fn started(word: Str, score: F64, slips: Slips) -> Suggestion {
+  Suggestion { word, score, is_completion: true, slips }
+}
+
+test "a missed, an extra or a swapped input is corrected, but not in the literal reading" {
+  typed = each("huse", "ouse", "hoouse", "houser", "xhouse", "hosue", "ohuse", "houes")
+  var decoder = correcting(even("house"))
+  if each(true, false) { tap_out(edit decoder, typed) } else { press_out(edit decoder, typed) }
+  expect decoder.suggestions(9) == [finished("house", -7.0, 1)]
+  expect decoder.literal() == typed
+}
+
+test "nothing is corrected unless that's asked for" {
+  decoder = correcting(even("house"), each(Options {}, Options { max_slips: 0 }))
+  expect tapped(decoder, "hoouse") == []
+  expect tapped(decoder, "hosue") == [finished("house", -20.0, 0)]
+}
+
+test "only 0, 1 or 2 slips can be asked for" {
+  expect [-1, 0, 1, 2, 3].filter(count => Slips.of(count) is not none) == [0, 1, 2]
+}
+
+test "a started word may have a slip, and a last letter is missed if words aren't completed" {
+  expect pressed(correcting(even("house")), "hous") == [started("house", -4.0, 0)]
+  expect pressed(correcting(even("house")), "hus") == [started("house", -11.0, 1)]
+
+  whole = correcting(even("house"), Options { max_slips: 1, completes_words: false })
+  expect pressed(whole, "hous") == [finished("house", -7.0, 1)]
+}
+
+test "it takes two inputs to allow each slip" {
+  decoder = correcting(even("house"), Options { max_slips: 2 })
+  expect pressed(decoder, "o") == []
+  expect pressed(decoder, "ou") == [started("house", -11.0, 1)]
+  expect pressed(decoder, "hxx") == []
+  expect pressed(decoder, "hxxs") == [started("house", -18.0, 2)]
+}
+
+test "two slips are only corrected if two are allowed" {
+  two = correcting(even("house"), Options { max_slips: 2 })
+  expect tapped(two, "hoousse") == [finished("house", -14.0, 2)]
+  expect tapped(correcting(even("house")), "hoousse") == []
+}
+
+test "a correction comes first if its word is heavy enough" {
+  expect tapped(correcting(weighted([("form", 1.0), ("from", 1000.0)])), "form")
+    == [finished("form", -6.908, 0), finished("from", -7.0, 1)]
+  expect tapped(correcting(weighted([("form", 1.0), ("from", 2000.0)])), "form")
+    == [finished("from", -7.0, 1), finished("form", -7.601, 0)]
+}
+
+test "a press of the wrong key is a slip" {
+  phone = Layout.of_rows(["abc def", "ghi jkl mno", "pqrs tuv wxyz"], 20.0, 30.0)
+  var decoder = Decoder(phone, even("good home hello"), Options { max_slips: 1 })
+  press_out(edit decoder, "gmpd")
+  expect decoder.suggestions(9) == [finished("good", -7.0, 1), finished("home", -7.0, 1)]
+  expect decoder.literal() == "gmpd"
+}
+
+test "a tap on the wrong key is scored by its distance, and isn't a slip" {
+  expect tapped(correcting(even("house")), "hoqse") == [finished("house", -10.0, 0)]
+}
+
+test "an apostrophe is only missed if it has a key" {
+  expect pressed(correcting(even("don't")), "dont") == [finished("don't", 0.0, 0)]
+
+  keyed = Decoder(Layout.of_rows(["d o n ' t"], 1.0, 1.0), even("don't"), Options { max_slips: 1 })
+  expect pressed(keyed, "dont") == [finished("don't", -7.0, 1)]
+}
+
+test "a swipe ends the corrections, and undoing it brings them back" {
+  var decoder = correcting(even("house"))
+  press_out(edit decoder, "hoou")
+  expect decoder.suggestions(9) == [started("house", -11.0, 1)]
+
+  decoder.swipe(centers(decoder.layout, "se"))
+  expect decoder.suggestions(9) == []
+  decoder.undo()
+  expect decoder.suggestions(9) == [started("house", -11.0, 1)]
+}
+
+test "corrections don't crowd out what was really typed" {
+  words = weighted([("from", 1_000_000.0), ("form", 1.0)])
+  decoder = correcting(words, Options { beam_width: 1, max_slips: each(0, 1, 2) })
+  expect pressed(decoder, "form").has(finished("form", -13.816, 0))
+}
