@@ -1,0 +1,112 @@
+// What correcting mustn't do, with any input and with a beam that's too narrow for it.
+
+import nearkeys { Decoder, Layout, Offset, Options, Point, Slips, Word }
+
+type Letter = a | b | c | d
+type Quarters = Int where 0 <= it <= 8
+type KeyNumber = Int where 0 <= it <= 3
+type Narrow = Int where 1 <= it <= 4
+data Spot { x: Quarters, y: Quarters }
+data DrawnWord { first: Letter, rest: [Letter?; 7], weight: u8 }
+type Letterwise = tap(Spot) | press(KeyNumber)
+type Gesture = one(Letterwise) | swipe([Spot; 2])
+
+fn Spot.point(self) -> Point { Point { x: F64(@x) / 4.0, y: F64(@y) / 4.0 } }
+
+fn DrawnWord.word(self) -> Word {
+  text = @first.name + @rest.filter_map(letter => letter?.name).join("")
+  Word { text, weight: F64(@weight).powi(3) + 1.0 }
+}
+
+fn decoder_for(drawn: [DrawnWord], options: Options) -> Decoder {
+  Decoder(Layout.of_rows(["ab c", "d b"], 1.0, 1.0), drawn.map(it => it.word()), options)
+}
+
+fn make(edit decoder: Decoder, gesture: Gesture) {
+  match gesture {
+    :one(:tap(spot)) => decoder.tap(spot.point())
+    :one(:press(key)) => decoder.press(key)
+    :swipe(spots) => decoder.swipe(spots.map(spot => spot.point()))
+  }
+}
+
+// Most words begin with taps and presses, since a swipe would end their corrections.
+fn joined(opening: [Letterwise?], rest: [Gesture?]) -> List<Gesture> {
+  opening.filter_map(it => it.map(input => Gesture.one(input))) + rest.filter_map(it => it)
+}
+
+test "correcting only adds, keeps to its limits and is undone exactly" (
+  drawn: [DrawnWord; 20],
+  opening: [Letterwise?; 6],
+  rest: [Gesture?; 3],
+  beam_width: Narrow,
+  completes_words: Bool,
+  has_habit: Bool,
+) {
+  max_slips = each(1, 2)
+  var plain = decoder_for(drawn, Options { beam_width, completes_words })
+  var decoder = decoder_for(drawn, Options { beam_width, completes_words, max_slips })
+  if has_habit {
+    plain.restore_offsets([Offset { x: 0.3, y: -0.2 }; 4])
+    decoder.restore_offsets(plain.offsets)
+  }
+
+  gestures = joined(opening, rest)
+  history = gestures.map(gesture => {
+    before = decoder.suggestions(99)
+    make(edit decoder, gesture)
+    before
+  })
+
+  for gesture in gestures { make(edit plain, gesture) }
+  for at, before in reverse history {
+    offered = decoder.suggestions(99)
+    expect decoder.literal() == plain.literal()
+    expect offered.all(it => it.slips <= max_slips and 2 * it.slips <= at + 1)
+    for wanted in plain.suggestions(99) {
+      expect offered.any(it => it.word == wanted.word and it.score >= wanted.score)
+    }
+
+    // Each finished word takes a place in the beam for its number of slips.
+    for slips in 0..=2 {
+      expect offered.count(it => it.slips == slips and not it.is_completion) <= beam_width
+    }
+
+    plain.undo()
+    decoder.undo()
+    expect decoder.suggestions(99) == before
+  }
+}
+
+test "a word with a swipe anywhere in it is offered and learned from as if slips were off" (
+  drawn: [DrawnWord; 20],
+  opening: [Letterwise?; 3],
+  path: [Spot; 2],
+  rest: [Gesture?; 3],
+  beam_width: Narrow,
+) {
+  outcomes = [0, each(1, 2)].map(max_slips => {
+    var decoder = decoder_for(drawn, Options { beam_width: beam_width.pow(3), max_slips })
+    for gesture in joined(opening, [:swipe(path)]) + joined([], rest) {
+      make(edit decoder, gesture)
+    }
+
+    lessons = drawn.map(it => {
+      var taught = copy decoder
+      (taught.confirm(it.word().text), taught.offsets)
+    })
+
+    (decoder.suggestions(99), lessons)
+  })
+
+  expect outcomes[0] == outcomes[1]
+}
+
+test "a swap scores the earlier tap as it was entered, though the offsets have since changed" {
+  layout = Layout.of_rows(["a b c d e f"], 1.0, 1.0)
+  var decoder = Decoder(layout, [Word { text: "af", weight: 1.0 }], Options { max_slips: 1 })
+  decoder.tap(layout.keys[5].center)
+  decoder.restore_offsets([Offset { x: 0.3 }; 6])
+  decoder.press(0)
+  expect decoder.suggestions(9).map(it => (it.score, it.slips)) == [(-7.0, 1)]
+}
