@@ -219,7 +219,8 @@ pub fn Decoder.clear(edit self) {
 
 // Ends the word, and learns from it. `word` is what the person chose, which may be a suggestion or
 // the literal reading, and isn't added to the vocabulary. Returns how many touches were learned
-// from. That leaves out any that were far from their key, and is 0 if the word has too few letters.
+// from. That leaves out any that were far from their key, and is 0 if the word has too few letters,
+// or if it isn't the literal reading and its best reading has a slip.
 pub fn Decoder.confirm(edit self, word: Str) -> ignorable Int {
   spec typed = old @steps
 
@@ -260,6 +261,8 @@ pub fn Decoder.confirm(edit self, word: Str) -> ignorable Int {
   learned
 }
 
+// Returns the letters to line the inputs up with, or none if the word can't be typed or has a slip.
+//
 // The literal reading is spelled a key at a time. As a whole it may have more or fewer letters than
 // were typed, since a key can read as a letter with marks, or compose with the one before it.
 fn Decoder.letters_meant(self, word: Str) -> List<Letter>? {
@@ -267,7 +270,10 @@ fn Decoder.letters_meant(self, word: Str) -> List<Letter>? {
 
   // Whether a word is the literal reading mustn't depend on which way the keys are marked.
   pairing = @alphabet.pairing
-  if pairing.unified(word) != pairing.unified(@literal()) { return @alphabet.spell(word) }
+  if pairing.unified(word) != pairing.unified(@literal()) {
+    letters = try @alphabet.spell(word)
+    return if @is_read_with_slips(letters) { none } else { letters }
+  }
 
   var spelling = List<Letter>()
   for key in @literal_keys() {
@@ -276,6 +282,26 @@ fn Decoder.letters_meant(self, word: Str) -> List<Letter>? {
   }
 
   spelling
+}
+
+// Whether a spelling's best reading has a slip. Its word may not be in the vocabulary, or the beam
+// may have dropped it, so the inputs are read again in a tree of its own, where nothing is dropped.
+fn Decoder.is_read_with_slips(self, spelling: [Letter]) -> Bool {
+  proved require @alphabet.has_all(spelling)
+
+  if @stage_after(@steps.size).beams.size == 1 { return false }
+  tree = PrefixTree.of_spelling(spelling) else return false
+  width = tree.nodes.size
+
+  var stage = slips.start(tree, @alphabet.keys.size, @options.max_slips, width)
+  var earlier = copy stage
+  for step in @steps {
+    next = stage.advance(earlier, tree, step.stage.letter_costs, width)
+    earlier = replace(edit stage, next)
+  }
+
+  best = ranking.best_matches(stage.allowed(@steps.size), tree, 1, @options.completes_words)
+  best.any(it => it.slips > 0)
 }
 
 // A letter that's on several keys is taken to have been aimed at the nearest.

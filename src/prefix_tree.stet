@@ -79,6 +79,27 @@ pub fn PrefixTree.new(vocabulary: Vocabulary, alphabet: Alphabet) -> PrefixTree
   tree
 }
 
+// The tree of a single word. Returns none if it has more prefixes than any tree can hold.
+pub fn PrefixTree.of_spelling(spelling: [Letter]) -> PrefixTree? {
+  size = try u32.of(spelling.size + 1)
+  nodes = List.filled_by(size, depth => {
+    is_whole = depth == spelling.size
+    Node {
+      letter: if depth == 0 { 0 } else { spelling[depth - 1] },
+      best_rank: 0,
+      best_cost: 0,
+      children: if is_whole {
+        Span {}
+      } else {
+        Span { start: u32(depth + 1), end: u32(depth + 2) }
+      },
+      words: if is_whole { Span { end: 1 } } else { Span {} },
+    }
+  })
+
+  PrefixTree { nodes, ranks: [0], word_costs: [0] }
+}
+
 fn by_spelling(spellings: [List<Letter>]) -> List<Rank> {
   claim result.size == spellings.size and result.all(rank => rank < spellings.size)
   claim are_sorted(result, spellings)

@@ -146,3 +146,33 @@ test "every word of up to five letters agrees with the model, after four presses
   for input in inputs { enter(edit decoder, input) }
   expect decoder.suggestions(999) == expected(weight_costs, inputs, options)
 }
+
+test "a word teaches as if slips were off, unless the model's best reading of it has one" (
+  drawn: [Input?; 5],
+  listed: [DrawnWord; 2],
+  max_slips: Slips,
+  completes_words: Bool,
+) {
+  inputs = drawn.filter_map(it => it)
+  weight_costs = Map.of(listed, it => (it.text(), 0))
+  options = Options { beam_width: 1, completes_words, max_slips }
+  var decoder = decoder_for(weight_costs, options), plain = decoder_for(weight_costs, Options {})
+  for input in inputs {
+    enter(edit decoder, input)
+    enter(edit plain, input)
+  }
+
+  // Longer words mostly have no reading with a slip, unless they're near what was typed.
+  literal = decoder.literal()
+  var words = all_words(3) + weight_costs.keys() + [literal]
+  for at in 0..=literal.size {
+    for letters in all_words(2) { words.push(literal[..at] + letters + literal[at..]) }
+  }
+
+  for word in words {
+    var taught = copy decoder, untouched = copy plain
+    has_slip = word != literal and (best_reading(word, inputs, options)?.slips else 0) > 0
+    expect taught.confirm(word) == if has_slip { 0 } else { untouched.confirm(word) }
+    expect taught.offsets == untouched.offsets
+  }
+}

@@ -1,4 +1,4 @@
-import nearkeys { Decoder, Layout, Options, Slips, Suggestion, Word }
+import nearkeys { Decoder, Key, Layout, Offset, Options, Point, Slips, Suggestion, Word }
 import ./fixtures { centers, even, press_out, tap_out, weighted }
 
 fn correcting(words: [Word], options: Options = Options { max_slips: 1 }) -> Decoder {
@@ -105,4 +105,68 @@ test "corrections don't crowd out what was really typed" {
   words = weighted([("from", 1_000_000.0), ("form", 1.0)])
   decoder = correcting(words, Options { beam_width: 1, max_slips: each(0, 1, 2) })
   expect pressed(decoder, "form").has(finished("form", -13.816, 0))
+}
+
+// Taps a little to the right of each key, and returns how many touches the word then learns from.
+fn lesson(take decoder: Decoder, typed: Str, word: Str) -> Int {
+  tap_out(edit decoder, typed, right: 2.0)
+  learned = decoder.confirm(word)
+  expect decoder.offsets.all(offset => offset == Offset {}) == (learned == 0)
+  expect decoder.literal() == "" and decoder.suggestions(9) == []
+  learned
+}
+
+test "a corrected word teaches nothing, but its literal reading and a word with no slip do" {
+  var decoder = correcting(even("water"))
+  expect lesson(decoder, "watr", "water") == 0
+  expect lesson(decoder, "watr", "watr") == 4
+  expect lesson(decoder, "wate", "water") == 4
+
+  tap_out(edit decoder, "watr", right: 2.0)
+  expect decoder.suggestions(9) == [finished("water", -7.124, 1)]
+}
+
+test "the same taps are a started word, and teach, if nothing is corrected" {
+  var decoder = correcting(even("water"), Options {})
+  expect lesson(decoder, "watr", "water") == 3
+
+  tap_out(edit decoder, "watr", right: 2.0)
+  expect decoder.suggestions(9) == [started("water", -7.874, 0)]
+}
+
+test "a word with a slip teaches nothing even if it isn't in the list, or the beam dropped it" {
+  words = even(each("wat watt", "wat watt water"))
+  decoder = correcting(words, Options { beam_width: 1, completes_words: false, max_slips: 1 })
+  expect tapped(decoder, "watr").all(it => it.word != "water")
+  expect lesson(decoder, "watr", "water") == 0
+}
+
+test "a word whose best reading has no slip teaches, even if the beam only kept one that has" {
+  // "water" is best read as started, with a near miss of e, but "watr" takes the one place for
+  // that.
+  words = weighted([("water", 1.0), ("watr", 1.0)])
+  var decoder = correcting(words, Options { beam_width: 1, max_slips: 1 })
+  tap_out(edit decoder, "watr", right: -2.0)
+  expect decoder.suggestions(9).any(it => it.word == "water" and it.slips == 1)
+  expect decoder.confirm("water") == 4
+}
+
+test "the literal reading teaches even if its best reading has a slip" {
+  wide = Key { letters: "a", center: Point { x: -50.0, y: 0.0 }, width: 100.0, height: 1.0 }
+  narrow = Key { letters: "b", center: Point { x: 0.5, y: 0.0 }, width: 1.0, height: 1.0 }
+  var decoder = Decoder(Layout([wide, narrow]), even("ba"), Options { max_slips: 1 })
+  for x in [4.0, -0.01] { decoder.tap(Point { x, y: 0.0 }) }
+  expect decoder.literal() == "ba" and decoder.suggestions(1)[0].slips == 1
+
+  (word, learned) = each(("ba", 1), ("BA", 0))
+  expect decoder.confirm(word) == learned
+}
+
+test "a word's reading isn't changed by offsets that are restored after its taps" {
+  var decoder = correcting(even("water"))
+  tap_out(edit decoder, "watr", right: 2.0)
+
+  // Scored afresh, the last tap would be a near miss of e.
+  decoder.restore_offsets([Offset { x: 0.35 }; 26])
+  expect decoder.confirm("water") == 0
 }
