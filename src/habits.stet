@@ -13,7 +13,7 @@ const learning_rate = 0.06
 // Most of a habit comes from how the device is held, so every other key moves by this share too.
 const shared_part = 0.25
 
-// A touch that's more than a key from where it was expected is a slip, and not a habit.
+// A touch that's more than a key from where it was expected is a stray, and not a habit.
 const max_miss = 1.0
 
 // How far a key's center has moved, as shares of its width and height, so it survives a resize.
@@ -46,12 +46,12 @@ pub fn Offset.apply(self, key: Key) -> Key {
   }
 }
 
-// Learns that a touch at `point` was meant for key number `meant`. Returns false if it was a slip.
+// Learns that a touch at `point` was meant for key number `meant`. Returns false if it was a stray.
 pub fn learn(edit offsets: [Offset], keys: [Key], meant: Int, point: Point) -> Bool {
   proved require 0 <= meant < keys.size, offsets.size == keys.size, keys[meant].has_area()
   proved require point.is_finite()
 
-  // A slip is a touch that's over one key from its target's learned center, and it moves nothing.
+  // A stray is a touch that's over one key from its target's learned center, and it moves nothing.
   spec miss = (old offsets)[meant].apply(keys[meant]).miss(point)
 
   claim result == not (miss.0.hypot(miss.1) > 1.0)

@@ -135,7 +135,7 @@ test "a touch teaches if it's up to one key from its target, in any direction" {
   expect has_learned(decoder) == teaches
 }
 
-test "a slip is measured from the learned center" {
+test "a stray touch is measured from the learned center" {
   (right, learned) = each((12.0, 1), (-8.0, 0))
   var decoder = Decoder(qwerty(), even("g"))
   decoder.restore_offsets([Offset { x: 0.3 }; 26])

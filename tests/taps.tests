@@ -31,7 +31,7 @@ test "a started word is completed, unless that's turned off" {
   expect decoder.suggestions(5) == all[..if completes_words { 2 } else { 1 }]
 }
 
-test "each tap or press is one letter, so a missed or an extra one isn't corrected" {
+test "by default each tap or press is one letter, so a missed or an extra one isn't corrected" {
   (typed, expected) = each(("ct", ""), ("cat", "cat"), ("caat", ""))
   var decoder = Decoder(qwerty(), even("cat"), Options { completes_words: false })
   if each(true, false) { tap_out(edit decoder, typed) } else { press_out(edit decoder, typed) }
