@@ -39,7 +39,7 @@ demo/main.stet also shows a swipe, a phone keypad and learning. Build it with
 | `Layout.of_rows(rows, key_width, key_height)` | Makes centered rows of equal keys, such as `["abc def", "ghi jkl"]`. |
 | `Decoder(layout, words, options)` | Takes words whose weights are above 0. It fails on one that the layout can't type. A copy shares the vocabulary, so it's cheap to have one for each person. |
 | `typable_words(layout, words)` | Leaves out the words that the layout can't type. |
-| `Options { beam_width, completes_words }` | How many prefixes are kept (256), and whether started words are completed (true). With only two or three keys, widen the beam, or rare words may be dropped. |
+| `Options { beam_width, completes_words, max_slips }` | How many prefixes are kept (256), whether started words are completed (true), and how many slips are corrected in a word (0). With only two or three keys, widen the beam, or rare words may be dropped. |
 
 Case is ignored. Accents and punctuation are only typed if the layout has keys for them, so the
 keyboard above offers "café" for `cafe` and "don't" for `dont`. A suggestion is always written as
@@ -62,7 +62,7 @@ your list has it, and the literal reading as your keys are marked.
 | `press(key)` | Adds one of a key's letters. `key` is its position in the layout. |
 | `swipe(path)` | Adds letters whose keys the path passes in order. The three can be mixed. |
 | `undo()`, `clear()` | Take back the last input, or all of them. |
-| `suggestions(count)` | Returns `Suggestion { word, score, is_completion }`, best first. |
+| `suggestions(count)` | Returns `Suggestion { word, score, is_completion, slips }`, best first. |
 | `literal()`, `literal_keys()` | Return what was touched, with no guessing. |
 | `confirm(word)` | Learns from the person's choice, and starts the next word. |
 | `offsets`, `restore_offsets(offsets)` | Let you save what's been learned, for example as JSON, and bring it back. |
@@ -70,6 +70,28 @@ your list has it, and the literal reading as your keys are marked.
 
 A score adds up logarithms for the word's weight, for each letter's distance from its key and, in a
 swipe, for straying from the line between one key and the next. src/costs.stet has the numbers.
+
+## Correcting slips
+By default each tap or press is exactly one letter. `Options { max_slips: 1 }`, or 2, also offers words
+with up to that many slips, anywhere in them.
+
+| Slip | What happened | For "house" |
+|-|-|-|
+| Missed | A letter has no tap or press. | `huse` |
+| Extra | A tap or a press stands for no letter, wherever it landed. | `hoouse` |
+| Swapped | Two neighboring inputs are in the opposite order. Each is scored against its own letter. | `hosue` |
+| Wrong | A press isn't on its letter's key. A tap on a wrong key is scored by distance, and isn't a slip. | `hoxse` |
+
+- Each slip takes 7 off the score. A started word may have slips too, and still pays its usual 4.
+- It takes two inputs to allow each slip, so the first is corrected from two inputs on, and the second
+  from four. No input or letter is part of two slips.
+- A word is offered once, by its best reading: the highest score, then the fewest slips, then finished
+  before started. Its `slips` says how many that has, so you can mark it as a correction.
+- The beam's width applies to each number of slips separately. Corrections may rank above other words,
+  but never push them out of the beam.
+- Nothing is corrected in a word that has a swipe, or in the literal reading.
+- Confirming a word whose best reading has a slip teaches nothing and returns 0, even if it wasn't
+  offered. The literal reading always teaches as usual.
 
 ## Accuracy and speed
 bench/main.stet simulates a typist whose aim is off by 0.35 of a key (one standard deviation), on
@@ -83,6 +105,28 @@ scoring hasn't been tried on real people's touches.
 | Taps with a habit that's learned | 95.5% | 99.1% | 0.2 ms |
 | Swipes | 88.5% | 95.2% | 2 ms |
 | Presses on a phone keypad | 92.8% | 98.8% | 0.003 ms |
+
+The same typist then makes slips, in words of four letters or more. An extra input doubles its
+neighbor, and a wrong key is any other. Each cell has how often the right word is first, how often it's
+in the top three, and the time for a word.
+
+| Input | `max_slips: 0` | `max_slips: 1` | `max_slips: 2` |
+|-|-|-|-|
+| Taps, with no slip | 97.9%, 99.5%, 0.2 ms | 97.9%, 99.5%, 1.6 ms | 97.9%, 99.5%, 3.3 ms |
+| One missed | 21.1%, 28.4%, 0.2 ms | 68.0%, 77.1%, 1.4 ms | 67.9%, 76.9%, 3.0 ms |
+| One extra | 0%, 0%, 0.2 ms | 94.6%, 98.5%, 1.7 ms | 94.5%, 98.5%, 3.7 ms |
+| Two swapped | 51.0%, 61.2%, 0.2 ms | 84.5%, 91.1%, 1.6 ms | 84.1%, 90.7%, 3.4 ms |
+| One on a wrong key | 75.4%, 85.3%, 0.2 ms | 71.3%, 80.7%, 1.6 ms | 71.0%, 80.3%, 3.5 ms |
+| One missed and one extra | 39.6%, 47.0%, 0.2 ms | 47.4%, 56.8%, 1.6 ms | 67.8%, 77.7%, 3.4 ms |
+| Presses on a phone keypad, with no slip | 95.3%, 99.0%, 0.003 ms | 95.3%, 99.0%, 0.1 ms | 95.3%, 99.0%, 0.7 ms |
+| One missed | 11.8%, 14.1%, 0.003 ms | 59.9%, 70.3%, 0.1 ms | 59.9%, 70.3%, 0.6 ms |
+| One extra | 0%, 0%, 0.003 ms | 83.0%, 91.6%, 0.1 ms | 83.0%, 91.6%, 0.7 ms |
+| Two swapped | 9.4%, 9.6%, 0.003 ms | 75.7%, 83.7%, 0.1 ms | 75.6%, 83.6%, 0.7 ms |
+| One wrong | 0%, 0%, 0.003 ms | 71.1%, 82.0%, 0.1 ms | 71.0%, 82.0%, 0.7 ms |
+| One missed and one extra | 4.4%, 4.6%, 0.003 ms | 35.7%, 41.8%, 0.1 ms | 54.9%, 67.6%, 0.6 ms |
+
+A tap on a far key does a little worse with the option on, since it costs up to 10 and another word's
+slip costs 7.
 
 ## What's proved
 `stet prove --list-claims` lists the claims. The proofs take Stet's libraries on trust, and suppose
@@ -111,6 +155,7 @@ These would panic. No input is known to fail the first two.
 - Making a decoder also checks that there are under 2^32 letters, words and prefixes.
 - An `Offset` that you build has to be in range. One that's read from JSON is refused if it isn't.
 - `beam_width` has to be at least 1, and the `count` of suggestions at least 0. Neither may pass 2^56.
+- `max_slips` has to be 0, 1 or 2.
 
 ## What's only tested
 - Scores are compared with models that score every word, for taps, presses, swipes and mixes of them.

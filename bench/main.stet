@@ -2,10 +2,10 @@
 // a to z, a space and a weight. Without one, it makes up 200,000 words.
 
 import io
-import nearkeys { Decoder, Layout, Point, Word }
+import nearkeys { Decoder, Options, Point, Word }
 import random
 import ./trials { Tally }
-import ./typist { Typist, keys_for }
+import ./typist { Slip, Typist, keys_for }
 
 const trial_words = 1000
 
@@ -27,7 +27,31 @@ fn report<E>(name: Str, trial: fn() -> Tally fails E) fails E {
   tally = trial()
   time = (Clock.monotonic() - start) / trial_words
   counts = "first {tally.first}, in the top three {tally.in_top_three}, literal {tally.literal}"
-  Console.print("{name.pad_end(20)} {counts}, {time} a word")
+  Console.print("{name.pad_end(26)} {counts}, {time} a word")
+}
+
+// Types words of four letters or more, with no slip, with each kind, and with two.
+fn report_slips(words: [Word], options: Options) {
+  Console.print("With max_slips at {options.max_slips}, on words of four letters or more:")
+  texts = trials.prose(words.filter(word => word.text.size >= 4), trial_words)
+  mistakes: List<List<Slip>> = [[], [:missed], [:extra], [:swapped], [:wrong], [:missed, :extra]]
+  for (input, layout) in [("taps", trials.qwerty()), ("presses", trials.keypad())] {
+    fresh = Decoder(layout, words, options)
+    for slips in mistakes {
+      var steady = Typist { rng: random.new(3), spread: 0.35 }
+      report(
+        "{input} {slips}",
+        () => trials.run(fresh, texts, learns: false, (edit decoder, text) => {
+          aimed = steady.slipped(layout, text, slips)
+          if input == "taps" {
+            for point in steady.taps(layout, aimed) { decoder.tap(point) }
+          } else {
+            for key in keys_for(layout, aimed) { decoder.press(key) }
+          }
+        }),
+      )
+    }
+  }
 }
 
 fn main() {
@@ -54,8 +78,10 @@ fn main() {
     decoder.swipe(steady.swipe(layout, text))
   }))
 
-  phone = Decoder(Layout.of_rows(["abc def", "ghi jkl mno", "pqrs tuv wxyz"], 1.0, 1.0), words)
+  phone = Decoder(trials.keypad(), words)
   report("presses", () => trials.run(phone, texts, learns: false, (edit decoder, text) => {
     for key in keys_for(phone.layout, text) { decoder.press(key) }
   }))
+
+  for max_slips in 0..=2 { report_slips(words, Options { max_slips }) }
 }

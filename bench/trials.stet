@@ -7,6 +7,10 @@ pub fn qwerty() -> Layout {
   Layout.of_rows(["q w e r t y u i o p", "a s d f g h j k l", "z x c v b n m"], 32.0, 48.0)
 }
 
+pub fn keypad() -> Layout {
+  Layout.of_rows(["abc def", "ghi jkl mno", "pqrs tuv wxyz"], 1.0, 1.0)
+}
+
 // Makes up words of alternating consonants and vowels, whose weights follow Zipf's law.
 pub fn invented_words(count: Size) -> List<Word> {
   groups = ["tnshrdlcmwfgypbvkttnnssrr", "aeioueea"]

@@ -21,6 +21,28 @@ pub fn Typist.taps(edit self, layout: Layout, word: Str) -> List<Point> {
   })
 }
 
+pub type Slip = missed | extra | swapped | wrong
+
+// Returns the letters that are aimed at if a word has these slips, anywhere in it. An extra one
+// doubles its neighbor, and a wrong one is on any other key.
+pub fn Typist.slipped(edit self, layout: Layout, word: Str, slips: [Slip]) -> Text {
+  var letters = word.char_list()
+  for slip in slips {
+    at = @rng.below(letters.size - Int(slip is :swapped))
+    match slip {
+      :missed => _ = letters.remove(at)
+      :extra => letters.insert(at, letters[at])
+      :swapped => letters.swap(at, at + 1)
+      :wrong => {
+        others = layout.keys.filter(key => not key.letters.contains("{letters[at]}"))
+        letters[at] = others[@rng.below(others.size)].letters.char_list()[0]
+      }
+    }
+  }
+
+  letters.map(letter => "{letter}").join("")
+}
+
 // Joins the taps with lines that bend in the middle, and then rounds off the corners.
 pub fn Typist.swipe(edit self, layout: Layout, word: Str) -> List<Point> {
   var path = List<Point>()

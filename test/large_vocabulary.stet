@@ -1,15 +1,49 @@
 // Checks accuracy on 200,000 words, where the beam has to drop most prefixes, and tries huge
 // inputs.
 
-import nearkeys { Decoder, Options, Point }
+import nearkeys { Decoder, Options, Point, Word }
 import random
 import /bench/trials
-import /bench/typist { Typist, slowed }
+import /bench/typist { Slip, Typist, slowed }
 
 data Unmet { expectation: Text }
 
 fn demand(expectation: Str, holds: Bool) {
   if not holds { fail Unmet { expectation } }
+}
+
+fn correct_slips(words: [Word]) {
+  layout = trials.qwerty()
+  var decoder = Decoder(layout, words, Options { max_slips: 2 })
+  texts = trials.prose(words.filter(word => word.text.size >= 4), 200)
+  goals: List<(List<Slip>, Int)> = [
+    ([], 98),
+    ([:missed], 70),
+    ([:extra], 95),
+    ([:swapped], 85),
+    ([:missed, :extra], 70),
+  ]
+  for (slips, percent) in goals {
+    var steady = Typist { rng: random.new(3), spread: 0.35 }
+    tally = trials.run(copy decoder, texts, learns: false, (edit typing, text) => {
+      for point in steady.taps(layout, steady.slipped(layout, text, slips)) { typing.tap(point) }
+    })
+
+    demand(
+      "{percent}% are in the top three with {slips}: {tally}",
+      tally.in_top_three * 100 >= percent * texts.size,
+    )
+  }
+
+  for _ in 0..4 { decoder.tap(layout.keys[0].center) }
+  all = decoder.suggestions(1 << 40).map(it => it.word)
+  demand("no word is offered twice among {all.size}", Set.of(all).size == all.size)
+
+  // A held key has the most readings, since a slip fits anywhere in it.
+  for _ in 4..100_000 { decoder.tap(layout.keys[0].center) }
+  var same = copy decoder
+  demand("a long word with no slip teaches", same.confirm("Q".repeat(100_000)) == 100_000)
+  demand("a long word with a slip doesn't", decoder.confirm("mm" + "q".repeat(100_000)) == 0)
 }
 
 fn main() {
@@ -68,4 +102,6 @@ fn main() {
 
   for _ in 1..100_000 { decoder.tap(layout.keys[0].center) }
   demand("a held key is read literally", decoder.literal() == "q".repeat(100_000))
+
+  correct_slips(words)
 }
