@@ -90,18 +90,20 @@ pub type Decoder {
   steps: List<Step> = [],
 }
   claim @offsets.size == @layout.keys.size
-  claim every step in @steps { step.stage.beams.size <= @options.max_slips + 1 }
-  claim every step in @steps {
-    step.stage.beams.all(beam => beam.size <= @options.beam_width)
+  // There's a beam for each number of slips, until a swipe leaves just the one with none.
+  claim @start.beams.size == @options.max_slips + 1
+  claim every at, step in @steps {
+    step.stage.beams.size == if has_swipe(@steps, at + 1) { 1 } else { @options.max_slips + 1 }
   }
+  claim @start.is_within(@options.beam_width)
+  claim every step in @steps { step.stage.is_within(@options.beam_width) }
   claim every step in @steps { step.literal_keys.all(key => 0 <= key < @layout.keys.size) }
   claim every step in @steps { is_finite(step.input) }
   // Every number that stands for a key, a letter, a word or a prefix is in range.
   claim @alphabet.fits(@layout.keys.size) and @tree.value.fits(@alphabet.keys.size)
   claim @tree.word_costs.size == @vocabulary.words.size
-  claim every step in @steps {
-    step.stage.beams.all(beam => beams.is_sound(beam, @tree.value))
-  }
+  claim @start.is_sound(@tree.value, @alphabet.keys.size)
+  claim every step in @steps { step.stage.is_sound(@tree.value, @alphabet.keys.size) }
   claim every pub method {
     identical(@vocabulary, old @vocabulary)
       and identical(@layout, old @layout)
@@ -342,6 +344,13 @@ pub fn Decoder.suggestions(self, count: Size) -> List<Suggestion> {
   claim result.size <= count
   claim every suggestion in result { is_listed(suggestion.word, @vocabulary.words) }
 
+  // There are no more slips than were allowed, at most one for two inputs, and none with a swipe.
+  claim every suggestion in result {
+    suggestion.slips <= @options.max_slips and 2 * suggestion.slips <= @steps.size
+  }
+
+  claim if @steps.any(step => step.input is :swipe(_)) { result.all(it => it.slips == 0) }
+
   // No word is offered twice.
   claim every later in 0..result.size {
     every earlier in 0..later { result[earlier].word != result[later].word }
@@ -403,10 +412,14 @@ pub fn Decoder.literal(self) -> Text {
 }
 
 fn Decoder.stage_after(self, input_count: Int) -> read Stage {
+  proved require input_count <= @steps.size
+
   if input_count > 0 { @steps[input_count - 1].stage } else { @start }
 }
 
 fn Decoder.next_stage(self, take letter_costs: List<Cost?>) -> Stage {
+  proved require letter_costs.size == @alphabet.keys.size, beams.are_bounded(letter_costs)
+
   earlier = @stage_after(@steps.size - 1)
   @stage_after(@steps.size).advance(earlier, @tree.value, letter_costs, @options.beam_width)
 }
@@ -432,6 +445,11 @@ spec fn Decoder.is_shown_as(self, it: Match, suggestion: Suggestion) -> Bool {
     and identical(suggestion.score, costs.score(it.cost))
     and suggestion.is_completion == it.is_completion
     and suggestion.slips == it.slips
+}
+
+// Whether any of the first `count` inputs is a swipe.
+spec fn has_swipe(steps: [Step], count: Int) -> Bool {
+  any at, step in steps { at < count and step.input is :swipe(_) }
 }
 
 spec fn begins_at(input: Input, touch: Point) -> Bool {

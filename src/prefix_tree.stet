@@ -81,6 +81,12 @@ pub fn PrefixTree.new(vocabulary: Vocabulary, alphabet: Alphabet) -> PrefixTree
 
 // The tree of a single word. Returns none if it has more prefixes than any tree can hold.
 pub fn PrefixTree.of_spelling(spelling: [Letter]) -> PrefixTree? {
+  claim every count: Size {
+    if result is some(tree) and spelling.all(it => it < count) { tree.fits(count) }
+  }
+
+  claim if result is some(tree) { tree.nodes.size == spelling.size + 1 }
+
   size = try u32.of(spelling.size + 1)
   nodes = List.filled_by(size, depth => {
     is_whole = depth == spelling.size

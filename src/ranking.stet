@@ -67,7 +67,19 @@ fn first_leads(beams: [Beam], tree: PrefixTree, completes: Bool) -> Heap<Lead> {
 
   var leads = Heap<Lead>()
   for slips, beam in beams {
-    for hypothesis in beam {
+    invariant every it: Match {
+      is_pending(it, leads.items(), tree)
+        == (it.slips < slips and is_candidate(it, beams, tree, completes))
+    }
+
+    for at, hypothesis in beam {
+      invariant every it: Match {
+        is_pending(it, leads.items(), tree)
+          == ((it.slips < slips and is_candidate(it, beams, tree, completes))
+            or (it.slips == slips
+              and any done in 0..at { it.follows(beam[done], tree, completes) }))
+      }
+
       cost = hypothesis.cost + slips * costs.slip
       add_words(edit leads, tree, hypothesis.node, cost, slips, is_completion: false)
       if completes {

@@ -16,8 +16,23 @@ pub data Stage {
   letter_costs: List<Cost?> = [],
 }
 
+// Whether its prefixes and letters are all in range, with costs that can't overflow.
+pub spec fn Stage.is_sound(self, tree: PrefixTree, letter_count: Int) -> Bool {
+  1 <= @beams.size <= 3
+    and @beams.all(beam => beams.is_sound(beam, tree))
+    and (@beams.size == 1
+      or (@letter_costs.size == letter_count and beams.are_bounded(@letter_costs)))
+}
+
+pub spec fn Stage.is_within(self, width: Int) -> Bool { @beams.all(beam => beam.size <= width) }
+
 // The stage before any input, where the first letters may already have been missed.
 pub fn start(tree: PrefixTree, letter_count: Size, max_slips: Slips, width: Width) -> Stage {
+  proved require tree.fits(letter_count)
+
+  claim result.is_sound(tree, letter_count) and result.is_within(width)
+  claim result.beams.size == max_slips + 1 and result.beams[0] == beams.start(tree)
+
   any_letter = List<Cost?>.filled(letter_count, 0)
   var kept: List<Beam> = [beams.start(tree)]
   for fewer in 0..max_slips {
@@ -36,6 +51,18 @@ pub fn Stage.advance(
   take letter_costs: List<Cost?>,
   width: Width,
 ) -> Stage {
+  spec letter_count = old letter_costs.size
+
+  proved require @is_sound(tree, letter_costs.size), earlier.is_sound(tree, letter_costs.size)
+  proved require @beams.size <= earlier.beams.size
+  proved require tree.fits(letter_costs.size), beams.are_bounded(letter_costs)
+
+  claim result.is_sound(tree, letter_count) and result.is_within(width)
+  claim result.beams.size == @beams.size
+
+  // The beam with no slips owes nothing to the others.
+  claim result.beams[0] == beams.advance(@beams[0], tree, old letter_costs, width)
+
   var kept: List<Beam> = [beams.advance(@beams[0], tree, letter_costs, width)]
   if @beams.size == 1 { return Stage { beams: kept } }
 
@@ -57,6 +84,8 @@ pub fn Stage.advance(
 
 // Different slips can lead to one prefix. It gets one place in the beam, at its least cost.
 fn merged(candidates: [Hypothesis]) -> List<Hypothesis> {
+  claim every it in result { candidates.has(it) }
+
   var least = Map<NodeId, Cost>()
   for it in candidates {
     edit cost = least.get_or_insert(it.node, it.cost)
