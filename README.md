@@ -137,12 +137,14 @@ that memory doesn't run out. They don't say that a call ends, or how long it tak
 | Whatever has been typed, undone or confirmed, every suggestion is a word that you gave. | |
 | Suggestions come best first, and no word comes twice. A word that the beam keeps is only left out if the list is full of words that score as well. | What an input or a weight costs, and that each word is filed under its own spelling, are only tested. So is the order of equal scores. |
 | Started words are among those ranked, unless that's turned off or the last input was a swipe. | |
+| Correcting only adds. With the same input, offsets and beam width, a word that's offered with `max_slips` at 0 is offered at 1 or 2 with at least that score, if you ask for enough. | |
+| No suggestion's `slips` is over `max_slips`, or over one for every two inputs. It's 0 if the word has a swipe. | That each kind of slip is found and counted, and which of a word's equal readings is shown, are only tested. |
 | Every finite tap is accepted, and adds one key to `literal_keys()`. If it landed on any key as drawn, that's one that it landed on. A press adds its own key, and a swipe adds the drawn keys under its samples. | Where a swipe's samples fall, and which key is read in a gap or an overlap, are only tested. |
 | `literal()` is the first letter of each of those keys, exactly as it's written there. | Where that letter ends, on a key of vowel signs or Korean letters, is only tested. |
 | Undoing a tap, a press or a swipe that was just made restores the whole decoder, and so its suggestions, exactly. The suggestions come back even if `restore_offsets` came in between. | |
 | A key's learned center is always inside that key. | Where a key's edges are is only tested. |
-| A word that was only pressed moves no key. Learning is only given a tap or a swipe's start, and nothing after a swipe. It ignores a touch that's over a key from its target's learned center. | Which key is the target, how far the centers move, and that unused keys don't drift, are only tested. |
-| No more prefixes are kept than the beam's width, after an input or from one letter of a swipe to the next. | Which ones are kept, and that none is kept twice, are only tested. A bounded beam can drop the best word. |
+| A word that was only pressed moves no key. Learning is only given a tap or a swipe's start, and nothing after a swipe. It ignores a touch that's over a key from its target's learned center. | Which key is the target, how far the centers move, that unused keys don't drift, and that a word with a slip teaches nothing, are only tested. |
+| No more prefixes are kept than the beam's width for each number of slips up to `max_slips`, after an input or from one letter of a swipe to the next. | Which ones are kept, and that none is kept twice, are only tested. A bounded beam can drop the best word. |
 | A refused input changes nothing, and only `confirm` and `restore_offsets` change the offsets. | |
 | Every index is in range and every sum fits, in the prefix tree too. Once you have a decoder, none of its calls can panic. | `swipe` has the one check below, and arguments have to fit their types. |
 
@@ -159,9 +161,12 @@ These would panic. No input is known to fail the first two.
 
 ## What's only tested
 - Scores are compared with models that score every word, for taps, presses, swipes and mixes of them.
+- Corrections, and which confirmed words teach, are compared with a model that tries every reading.
+- That a word with a swipe is offered and learned from as with `max_slips` at 0 is tested on generated
+  input.
 - That the tree files each word under its spelling is tested on generated vocabularies.
 - Which prefixes a full beam keeps is tested by examples, against a beam with no bound, and by
-  accuracy on 200,000 words, with swipes at several speeds.
+  accuracy on 200,000 words, with swipes at several speeds and with slips.
 - That unused keys don't drift, and what a confirmed literal reading teaches, are tested on generated
   taps.
 - Which keys type apostrophes and Turkish letters is tested on generated words. That a keyboard offers

@@ -227,7 +227,7 @@ pub fn Decoder.confirm(edit self, word: Str) -> ignorable Int {
   spec typed = old @steps
 
   claim never panics
-  claim @literal_keys().is_empty()
+  claim @steps.is_empty() and @literal_keys().is_empty()
 
   // Presses alone move no key, by any route, and nor does a word that's said to teach nothing.
   claim if typed.all(step => step.input is :press(_)) { result == 0 }
@@ -426,6 +426,22 @@ fn Decoder.next_stage(self, take letter_costs: List<Cost?>) -> Stage {
 
 pub spec fn Decoder.knows_only(self, words: [Word]) -> Bool {
   every word in @vocabulary.words { is_listed(word.text, words) }
+}
+
+// Whether `plain` corrects nothing, and is otherwise the same as this one, with the same inputs.
+pub spec fn Decoder.adds_corrections_to(self, plain: Decoder) -> Bool {
+  plain.options == Options { ..@options, max_slips: 0 }
+    and identical(@layout, plain.layout)
+    and identical(@offsets, plain.offsets)
+    and identical(@alphabet, plain.alphabet)
+    and identical(@vocabulary, plain.vocabulary)
+    and identical(@tree, plain.tree)
+    and @start.beams[0] == plain.start.beams[0]
+    and @steps.size == plain.steps.size
+    and every at, step in @steps {
+      identical(step.input, plain.steps[at].input)
+        and step.stage.beams[0] == plain.steps[at].stage.beams[0]
+    }
 }
 
 // Whether the beam has spelled a word, or begun one that may be completed, at this cost.

@@ -60,6 +60,16 @@ pub fn offsets_leave_the_literal_alone(edit decoder: Decoder, offsets: [Offset])
 
 pub type Action = enter(Input) | undo | clear | confirm(Text) | restore(List<Offset>)
 
+fn perform(edit decoder: Decoder, action: Action) {
+  match action {
+    :enter(input) => enter(edit decoder, input) catch _ {}
+    :undo => _ = decoder.undo()
+    :clear => decoder.clear()
+    :confirm(word) => _ = decoder.confirm(word)
+    :restore(offsets) => decoder.restore_offsets(offsets) catch _ {}
+  }
+}
+
 // Whatever a person does, they're only offered words that the caller gave.
 pub fn suggestions_after(
   layout: Layout,
@@ -77,14 +87,58 @@ pub fn suggestions_after(
     // No action changes the vocabulary, and suggestions are only taken from it.
     invariant decoder.knows_only(words)
 
-    match action {
-      :enter(input) => enter(edit decoder, input) catch _ {}
-      :undo => _ = decoder.undo()
-      :clear => decoder.clear()
-      :confirm(word) => _ = decoder.confirm(word)
-      :restore(offsets) => decoder.restore_offsets(offsets) catch _ {}
-    }
+    perform(edit decoder, action)
   }
 
   decoder.suggestions(count)
+}
+
+// Correcting only adds. Whatever a person does, a word that they'd be offered with no corrections
+// is still offered, at no lower a score, unless the list is full.
+pub fn suggestions_with_and_without(
+  layout: Layout,
+  words: [Word],
+  options: Options,
+  actions: [Action],
+  count: Size,
+  plain_count: Size,
+) -> (List<Suggestion>, List<Suggestion>) {
+  claim if succeeds and result.0.size < count {
+    every wanted in result.1 {
+      result.0.any(it => it.word == wanted.word and it.score >= wanted.score)
+    }
+  }
+
+  var decoder = Decoder(layout, words, options)
+  var plain = Decoder(layout, words, Options { ..options, max_slips: 0 })
+  for action in actions {
+    // Both have the same beams for no slips.
+    invariant decoder.adds_corrections_to(plain)
+
+    perform_on_both(edit decoder, edit plain, action)
+  }
+
+  (decoder.suggestions(count), plain.suggestions(plain_count))
+}
+
+fn perform_on_both(edit decoder: Decoder, edit plain: Decoder, action: Action) {
+  proved require decoder.adds_corrections_to(plain)
+
+  claim decoder.adds_corrections_to(plain)
+
+  if action is :enter(input) { return enter_in_both(edit decoder, edit plain, input) }
+  perform(edit decoder, action)
+  perform(edit plain, action)
+
+  // The two may learn differently from a word, and the rule is about equal offsets.
+  plain.restore_offsets(decoder.offsets) catch _ {}
+}
+
+fn enter_in_both(edit decoder: Decoder, edit plain: Decoder, input: Input) {
+  proved require decoder.adds_corrections_to(plain)
+
+  claim decoder.adds_corrections_to(plain)
+
+  enter(edit decoder, input) catch _ {}
+  enter(edit plain, input) catch _ {}
 }
