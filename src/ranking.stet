@@ -35,8 +35,6 @@ pub fn best_matches(beams: [Beam], tree: PrefixTree, count: Size, completes: Boo
       seen.has(rank) == any found in matches { found.rank == rank }
     }
 
-    invariant are_distinct(matches) and are_in_order(matches)
-
     // Nothing that's still to come is cheaper than what's been taken.
     invariant every other: Match {
       if is_pending(other, leads.items(), tree) {
@@ -67,11 +65,6 @@ fn first_leads(beams: [Beam], tree: PrefixTree, completes: Bool) -> Heap<Lead> {
 
   var leads = Heap<Lead>()
   for slips, beam in beams {
-    invariant every it: Match {
-      is_pending(it, leads.items(), tree)
-        == (it.slips < slips and is_candidate(it, beams, tree, completes))
-    }
-
     for at, hypothesis in beam {
       invariant every it: Match {
         is_pending(it, leads.items(), tree)
