@@ -39,8 +39,9 @@ pub data Attempt { gestures: [Gesture?; 4], choice: Choice }
 // Types the same on two layouts of six keys, which have to offer and learn just the same.
 pub fn expect_alike(first: Layout, second: Layout, texts: [Text], attempts: [Attempt]) {
   words = texts.map(text => Word { text, weight: 1.0 })
-  for beam_width in [2, 256] {
-    var pair = [first, second].map(layout => Decoder(layout, words, Options { beam_width }))
+  for (beam_width, max_slips) in [(2, 0), (256, 0), (2, 2)] {
+    var pair =
+      [first, second].map(layout => Decoder(layout, words, Options { beam_width, max_slips }))
     for attempt in attempts {
       for gesture in attempt.gestures.filter_map(it => it) {
         for edit decoder in pair { make(edit decoder, gesture) }

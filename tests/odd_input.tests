@@ -22,7 +22,8 @@ fn expect_rules(decoder: Decoder, words: [Word]) {
 
 fn exercise(layout: Layout, given: [Word], beam_width: Narrow, actions: [Action]) {
   words = nearkeys.typable_words(layout, given)
-  var decoder = Decoder(layout, words, Options { beam_width }) catch :bad_weight(_) { return }
+  options = Options { beam_width, max_slips: each(0, 2) }
+  var decoder = Decoder(layout, words, options) catch :bad_weight(_) { return }
   for action in actions {
     before = copy decoder
     {
