@@ -85,13 +85,13 @@ with up to that many slips, anywhere in them.
 - Each slip takes 7 off the score. A started word may have slips too, and still pays its usual 4.
 - It takes two inputs to allow each slip, so the first is corrected from two inputs on, and the second
   from four. No input or letter is part of two slips.
-- A word is offered once, by its best reading: the highest score, then the fewest slips, then finished
-  before started. Its `slips` says how many that has, so you can mark it as a correction.
+- A word is offered once, by the best reading that the beam kept: the highest score, then the fewest
+  slips, then finished before started. Its `slips` lets you mark it as a correction.
 - The beam's width applies to each number of slips separately. Corrections may rank above other words,
   but never push them out of the beam.
 - Nothing is corrected in a word that has a swipe, or in the literal reading.
-- Confirming a word whose best reading has a slip teaches nothing and returns 0, even if it wasn't
-  offered. The literal reading always teaches as usual.
+- Confirming a word whose best reading has a slip teaches nothing and returns 0. That's judged on all
+  of its readings, even if it wasn't offered. The literal reading always teaches as usual.
 
 ## Accuracy and speed
 bench/main.stet simulates a typist whose aim is off by 0.35 of a key (one standard deviation), on
