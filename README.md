@@ -135,7 +135,7 @@ that memory doesn't run out. They don't say that a call ends, or how long it tak
 | Proved | Where the proof stops |
 |-|-|
 | Whatever has been typed, undone or confirmed, every suggestion is a word that you gave. | |
-| Suggestions come best first, and no word comes twice. A word that the beam keeps is only left out if the list is full of words that score as well. | What an input or a weight costs, and that each word is filed under its own spelling, are only tested. So is the order of equal scores. |
+| Suggestions come best first, and no word comes twice. A word that the beam keeps is only left out if the list is full of words that score as well, or there are too few inputs yet for its slips. | What an input or a weight costs, and that each word is filed under its own spelling, are only tested. So is the order of equal scores. |
 | Started words are among those ranked, unless that's turned off or the last input was a swipe. | |
 | Correcting only adds. With the same input, offsets and beam width, a word that's offered with `max_slips` at 0 is offered at 1 or 2 with at least that score, if you ask for enough. | |
 | No suggestion's `slips` is over `max_slips`, or over one for every two inputs. It's 0 if the word has a swipe. | That each kind of slip is found and counted, and which of a word's equal readings is shown, are only tested. |

@@ -141,7 +141,7 @@ pub fn typable_words(layout: Layout, words: [Word]) -> List<Word> {
   words.filter(word => alphabet.spell(word.text) is not none)
 }
 
-// Adds one letter, from any key near the point.
+// Adds one letter, from any key near the point, unless the tap is corrected as a slip.
 pub fn Decoder.tap(edit self, point: Point) fails InputError {
   claim never panics
   claim fails == not point.is_finite()
@@ -157,8 +157,8 @@ pub fn Decoder.tap(edit self, point: Point) fails InputError {
   @steps.push(Step { input: :tap(point), literal_keys: [@layout.key_at(point)], stage })
 }
 
-// Adds one letter, which is certain to be on this key, as with a remote control or a switch. `key`
-// is a position in `layout.keys`.
+// Adds one of this key's letters, as with a remote control or a switch, unless the press is
+// corrected as a slip. `key` is a position in `layout.keys`.
 pub fn Decoder.press(edit self, key: Int) fails InputError {
   claim never panics
   claim succeeds == (0 <= key < @layout.keys.size)
