@@ -1,5 +1,12 @@
 # Notes
 
+## Open question
+Should a margin be allowed to break rule 13? A correction can raise the best score, and so put a word
+beyond the margin that's within it with `max_slips` at 0. With the words "house" and "horse" and a
+margin of 5, tapping h o s u e offers "horse" at -20 with no corrections, but corrects to "house" at
+-7. The margin's ticket would then leave "horse" out, and rule 13 keeps it. The ticket doesn't name
+that rule, so the word stays for now, and a margin removes fewer words when the best is a correction.
+
 ## Rules that must always hold
 1. I'm never offered a word that isn't in the vocabulary.
 2. I can always get exactly what I tapped, whatever the vocabulary holds and whatever has been learned.
@@ -23,6 +30,9 @@
     can be offered with `max_slips` at 0 is still offered if I ask for enough, with at least the same
     score.
 14. No suggestion has more slips than I allowed, or more than one for every two inputs.
+15. A margin only takes words away. Those that are left have the same scores and order as with no
+    margin.
+16. The best suggestion is never left out, however low it scores.
 
 ## Other rules
 - With `max_slips` at 0, each tap or press is exactly one letter. At 1 or 2, that many missed, extra,
@@ -35,6 +45,11 @@
 - That reading goes by the rules for suggestions: inputs keep the scores that they had when they were
   entered, each slip takes two inputs, and a started word only counts if words are completed. A word
   with no reading at all teaches as it does with `max_slips` at 0.
+- With a `margin`, a word that scores more than that below the best suggestion is left out, unless the
+  same margin would let it be offered with `max_slips` at 0 (rule 13).
+- A margin takes words from the list of as many as I asked for, and no later word fills the gap. So
+  asking for more can lengthen a list that wasn't full, by a word that rule 13 keeps.
+- A margin is any finite number from 0 up. It's rounded to the nearest thousandth, with halves going up.
 - A letter is one Unicode character once accents are composed, so a key marked "ch" types c or h.
 - A shared key reads literally as its first letter, and a swipe as the keys that it crosses.
 - The literal reading follows the keys as drawn, whatever has been learned.
