@@ -26,6 +26,7 @@ pub type VocabularyError = vocabularies.VocabularyError
 pub type Offset = habits.Offset
 pub type BeamWidth = beams.Width
 pub type Slips = slips.Slips
+pub type Margin = costs.Margin
 
 pub data Options {
   // How many prefixes are kept after each input, for each number of slips. A wider beam is slower,
@@ -37,6 +38,10 @@ pub data Options {
 
   // The most missed, extra, swapped or wrong inputs that are corrected in a word: 0, 1 or 2.
   max_slips: Slips = 0,
+
+  // Leaves out words that score more than this below the best suggestion. It's rounded to the
+  // nearest thousandth, as scores are.
+  margin: Margin? = none,
 }
 
 // One thing that a person did.
@@ -377,7 +382,10 @@ pub fn Decoder.suggestions(self, count: Size) -> List<Suggestion> {
 
   // A finger that's lifted has reached the end of its word.
   completes = @options.completes_words and step.input is not :swipe(_)
-  matches = ranking.best_matches(step.stage.allowed(@steps.size), @tree.value, count, completes)
+  allowed = step.stage.allowed(@steps.size)
+  var matches = ranking.best_matches(allowed, @tree.value, count, completes)
+  if @options.margin is some(margin) { matches = ranking.within(costs.of_margin(margin), matches) }
+
   prove every found in matches {
     every other: Match {
       if found.cost <= other.cost { costs.score(found.cost) >= costs.score(other.cost) }

@@ -94,6 +94,16 @@ pub proof fn cheaper_scores_higher(cheaper: Cost, dearer: Cost) {
   claim 0.0 >= score(cheaper) >= score(dearer)
 }
 
+// How far a word may score below the best one, in the same unit as scores.
+pub type Margin = F64 where it.is_finite() and it >= 0.0
+
+// A margin that's too large for a cost is wider than any gap between two of them.
+pub fn of_margin(margin: Margin) -> Cost {
+  claim result >= 0
+
+  at_most(margin, Int.max_value())
+}
+
 // The limit also stands for a distance that was too large to work out.
 fn at_most(logarithm: F64, limit: Cost) -> Cost {
   require limit >= 0

@@ -55,6 +55,13 @@ pub fn best_matches(beams: [Beam], tree: PrefixTree, count: Size, completes: Boo
   matches
 }
 
+// Leaves out the matches that cost more than `margin` over the first.
+pub fn within(margin: Cost, matches: [Match]) -> List<Match> {
+  proved require every found in matches { found.cost >= 0 }
+
+  matches.filter(found => found.cost - matches[0].cost <= margin)
+}
+
 fn first_leads(beams: [Beam], tree: PrefixTree, completes: Bool) -> Heap<Lead> {
   proved require beams.size <= 3, every beam in beams { is_sound(beam, tree) }
 
