@@ -39,8 +39,8 @@ pub data Options {
   // The most missed, extra, swapped or wrong inputs that are corrected in a word: 0, 1 or 2.
   max_slips: Slips = 0,
 
-  // Leaves out words that score more than this below the best suggestion. It's rounded to the
-  // nearest thousandth, as scores are.
+  // Leaves out words that score more than this below the best suggestion, unless they'd be
+  // offered with `max_slips` at 0. It's rounded to the nearest thousandth, as scores are.
   margin: Margin? = none,
 }
 
@@ -343,7 +343,8 @@ pub fn Decoder.learned_keys(self) -> List<Key> {
   List.filled_by(@offsets.size, number => @offsets[number].apply(@layout.keys[number]))
 }
 
-// Returns up to `count` words, best first. Asking for more only adds to the end of the list.
+// Returns the best `count` words, best first, less any that the margin leaves out. Asking for more
+// only adds to the end of the list.
 pub fn Decoder.suggestions(self, count: Size) -> List<Suggestion> {
   claim never panics
   claim result.size <= count
@@ -384,7 +385,9 @@ pub fn Decoder.suggestions(self, count: Size) -> List<Suggestion> {
   completes = @options.completes_words and step.input is not :swipe(_)
   allowed = step.stage.allowed(@steps.size)
   var matches = ranking.best_matches(allowed, @tree.value, count, completes)
-  if @options.margin is some(margin) { matches = ranking.within(costs.of_margin(margin), matches) }
+  if @options.margin is some(margin) {
+    matches = ranking.within(costs.of_margin(margin), matches, allowed, @tree.value, completes)
+  }
 
   prove every found in matches {
     every other: Match {

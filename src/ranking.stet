@@ -55,11 +55,36 @@ pub fn best_matches(beams: [Beam], tree: PrefixTree, count: Size, completes: Boo
   matches
 }
 
-// Leaves out the matches that cost more than `margin` over the first.
-pub fn within(margin: Cost, matches: [Match]) -> List<Match> {
+// Leaves out those of the best matches that cost more than `margin` over the first. Correcting only
+// adds, so a word also stays if it would be within the margin with no corrections.
+pub fn within(
+  margin: Cost,
+  matches: [Match],
+  beams: [Beam],
+  tree: PrefixTree,
+  completes: Bool,
+) -> List<Match> {
+  proved require 1 <= beams.size <= 3, every beam in beams { is_sound(beam, tree) }
   proved require every found in matches { found.cost >= 0 }
 
-  matches.filter(found => found.cost - matches[0].cost <= margin)
+  best = matches.first() else return []
+  is_in_doubt = beams.size > 1 and matches.any(found => found.cost - best.cost > margin)
+  uncorrected = if is_in_doubt { words_within(margin, beams[..1], tree, completes) } else { Set() }
+  matches.filter(found => found.cost - best.cost <= margin or uncorrected.has(found.rank))
+}
+
+// Returns all the words that cost at most `margin` over the cheapest.
+fn words_within(margin: Cost, beams: [Beam], tree: PrefixTree, completes: Bool) -> Set<Rank> {
+  proved require beams.size <= 3, every beam in beams { is_sound(beam, tree) }
+
+  var leads = first_leads(beams, tree, completes), ranks = Set<Rank>()
+  best = next_match(edit leads, tree) else return ranks
+  ranks.add(best.rank)
+  while next_match(edit leads, tree) is some(next) and next.cost - best.cost <= margin {
+    ranks.add(next.rank)
+  }
+
+  ranks
 }
 
 fn first_leads(beams: [Beam], tree: PrefixTree, completes: Bool) -> Heap<Lead> {

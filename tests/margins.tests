@@ -90,6 +90,24 @@ test "a margin is measured from a correction, and applies to started words" {
   expect corrected("house houses", "huse", 4.0) == [house, houses]
 }
 
+fn mistyped_house(options: Options) -> Decoder {
+  var decoder = decoder_for(weighted([("house", 1.0), ("horse", 1.0), ("hose", 0.001)]), options)
+  tap_out(edit decoder, "hosue")
+  decoder
+}
+
+test "a correction doesn't push out a word that the margin allows with no corrections" {
+  expect scores(mistyped_house(Options { margin: 5.0 })) == [("horse", -20.0), ("house", -20.0)]
+  expect scores(mistyped_house(Options { max_slips: 1 }))
+    == [("house", -7.0), ("hose", -13.908), ("horse", -17.0)]
+
+  both = mistyped_house(Options { max_slips: 1, margin: 5.0 })
+  expect scores(both) == [("house", -7.0), ("horse", -17.0)]
+
+  // It doesn't take the place of one that was left out, since a margin only takes words away.
+  expect offered(both, 2) == ["house"]
+}
+
 test "a word that was left out teaches as it does with no margin" {
   var narrow = tapped("cat", 1.0), plain = tapped("cat", none)
   expect offered(narrow, 10) == ["cat"]

@@ -89,6 +89,13 @@ fn expected(weight_costs: Map<Text, Int>, inputs: [Input], options: Options) -> 
     .sorted_by(it => (-it.score, weight_costs[it.word], it.word[..]))
 }
 
+// Returns the words that score at most the margin below the first.
+fn contenders(ranked: [Suggestion], margin: F64) -> List<Text> {
+  ranked
+    .filter(it => ((ranked[0].score - it.score) * 1000.0).round() <= (margin * 1000.0).round())
+    .map(it => it.word)
+}
+
 fn decoder_for(weight_costs: Map<Text, Int>, options: Options) -> Decoder {
   words = weight_costs.map((text, cost) => Word { text, weight: (F64(-cost) / 1000.0).exp() })
   Decoder(Layout.of_rows([labels.join(" ")], 10.0, 20.0), words, options)
@@ -128,6 +135,33 @@ test "corrected taps and presses agree with the model" (
     model = expected(weight_costs, inputs, options)
     expect decoder.suggestions(99) == model
     expect decoder.suggestions(2) == model.first_items(2)
+  }
+}
+
+// Costs are multiples of 125, so words are often exactly at such a margin.
+type Eighths = Int where 0 <= it <= 96
+
+test "a margin leaves the words that are near the model's best, with or without its corrections" (
+  drawn: [DrawnWord; 8],
+  inputs: [Input; 6],
+  max_slips: Slips,
+  completes_words: Bool,
+  eighths: Eighths,
+) {
+  var weight_costs = Map.of(drawn, it => (it.text(), if it.is_heavy { 0 } else { light_cost }))
+  weight_costs["abcd"] = 0
+
+  margin = F64(eighths) / 8.0
+  options = Options { completes_words, max_slips, margin }
+  var decoder = decoder_for(weight_costs, options)
+  for at, input in inputs {
+    enter(edit decoder, input)
+    all = expected(weight_costs, inputs[..at + 1], options)
+    uncorrected = expected(weight_costs, inputs[..at + 1], Options { ..options, max_slips: 0 })
+    kept = contenders(all, margin) + contenders(uncorrected, margin)
+    for count in 0..=9 {
+      expect decoder.suggestions(count) == all.first_items(count).filter(it => kept.has(it.word))
+    }
   }
 }
 

@@ -6,6 +6,7 @@ type Letter = a | b | c | d
 type Quarters = Int where 0 <= it <= 8
 type KeyNumber = Int where 0 <= it <= 3
 type Narrow = Int where 1 <= it <= 4
+type WholeMargin = Int where 0 <= it <= 12
 data Spot { x: Quarters, y: Quarters }
 data DrawnWord { first: Letter, rest: [Letter?; 7], weight: u8 }
 type Letterwise = tap(Spot) | press(KeyNumber)
@@ -42,10 +43,12 @@ test "correcting only adds, keeps to its limits and is undone exactly" (
   beam_width: Narrow,
   completes_words: Bool,
   has_habit: Bool,
+  whole_margin: WholeMargin,
 ) {
   max_slips = each(1, 2)
-  var plain = decoder_for(drawn, Options { beam_width, completes_words })
-  var decoder = decoder_for(drawn, Options { beam_width, completes_words, max_slips })
+  margin = each(none, some(F64(whole_margin)))
+  var plain = decoder_for(drawn, Options { beam_width, completes_words, margin })
+  var decoder = decoder_for(drawn, Options { beam_width, completes_words, max_slips, margin })
   if has_habit {
     plain.restore_offsets([Offset { x: 0.3, y: -0.2 }; 4])
     decoder.restore_offsets(plain.offsets)
