@@ -22,7 +22,7 @@ fn expect_rules(decoder: Decoder, words: [Word]) {
 
 fn exercise(layout: Layout, given: [Word], beam_width: Narrow, actions: [Action]) {
   words = nearkeys.typable_words(layout, given)
-  options = Options { beam_width, max_slips: each(0, 2) }
+  options = Options { beam_width, max_slips: each(0, 2), margin: each(none, some(3.0)) }
   var decoder = Decoder(layout, words, options) catch :bad_weight(_) { return }
   for action in actions {
     before = copy decoder
