@@ -27,7 +27,7 @@ fn report<E>(name: Str, trial: fn() -> Tally fails E) fails E {
   tally = trial()
   time = (Clock.monotonic() - start) / trial_words
   counts = "first {tally.first}, in the top three {tally.in_top_three}, literal {tally.literal}"
-  Console.print("{name.pad_end(26)} {counts}, {time} a word")
+  Console.print("{name.pad_end(26)} {counts}, runners-up {tally.runners_up}, {time} a word")
 }
 
 // Types words of four letters or more, with no slip, with each kind, and with two.
@@ -54,13 +54,10 @@ fn report_slips(words: [Word], options: Options) {
   }
 }
 
-fn main() {
-  words = if Env.args() is [file] { read_words("{file}") } else { trials.invented_words(200_000) }
+// Types words with no slips, in each way.
+fn report_inputs(words: [Word], options: Options) {
   layout = trials.qwerty()
-  start = Clock.monotonic()
-  fresh = Decoder(layout, words)
-  Console.print("Loaded {words.size} words in {Clock.monotonic() - start}. Of {trial_words} typed:")
-
+  fresh = Decoder(layout, words, options)
   texts = trials.prose(words, trial_words)
   var steady = Typist { rng: random.new(3), spread: 0.35 }
   var skewed = Typist { ..steady, habit: Point { x: 0.35, y: 0.35 } }
@@ -78,10 +75,23 @@ fn main() {
     decoder.swipe(steady.swipe(layout, text))
   }))
 
-  phone = Decoder(trials.keypad(), words)
+  phone = Decoder(trials.keypad(), words, options)
   report("presses", () => trials.run(phone, texts, learns: false, (edit decoder, text) => {
     for key in keys_for(phone.layout, text) { decoder.press(key) }
   }))
+}
 
+fn main() {
+  words = if Env.args() is [file] { read_words("{file}") } else { trials.invented_words(200_000) }
+  start = Clock.monotonic()
+  _ = Decoder(trials.qwerty(), words)
+  Console.print("Loaded {words.size} words in {Clock.monotonic() - start}. Of {trial_words} typed:")
+
+  report_inputs(words, Options {})
   for max_slips in 0..=2 { report_slips(words, Options { max_slips }) }
+  for margin in [3.0, 5.0, 7.0, 10.0] {
+    Console.print("With a margin of {margin}:")
+    report_inputs(words, Options { margin })
+    report_slips(words, Options { max_slips: 1, margin })
+  }
 }

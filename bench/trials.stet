@@ -40,7 +40,8 @@ pub fn prose(words: [Word], count: Size) -> List<Text> {
   )
 }
 
-pub data Tally { first: Int = 0, in_top_three: Int = 0, literal: Int = 0 }
+// `runners_up` counts the second and third suggestions.
+pub data Tally { first: Int = 0, in_top_three: Int = 0, literal: Int = 0, runners_up: Int = 0 }
 
 // Enters each word, looks for it, and then confirms it if `learns` is true.
 pub fn run<E>(
@@ -52,7 +53,9 @@ pub fn run<E>(
   var tally = Tally {}
   for text in texts {
     enter(edit decoder, text)
-    place = decoder.suggestions(3).find_where(suggestion => suggestion.word == text)
+    offered = decoder.suggestions(3)
+    place = offered.find_where(suggestion => suggestion.word == text)
+    tally.runners_up += max(offered.size - 1, 0)
     tally.first += Int(place == 0)
     tally.in_top_three += Int(place is not none)
     tally.literal += Int(decoder.literal() == text)

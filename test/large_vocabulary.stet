@@ -46,6 +46,32 @@ fn correct_slips(words: [Word]) {
   demand("a long word with a slip doesn't", decoder.confirm("mm" + "q".repeat(100_000)) == 0)
 }
 
+fn leave_out_hopeless_words(words: [Word]) {
+  layout = trials.qwerty()
+  texts = trials.prose(words, 500)
+  tallies = [none, some(7.0)].map(margin => {
+    var steady = Typist { rng: random.new(3), spread: 0.35 }
+    fresh = Decoder(layout, words, Options { margin })
+    trials.run(fresh, texts, learns: false, (edit decoder, text) => {
+      for point in steady.taps(layout, text) { decoder.tap(point) }
+    })
+  })
+
+  demand(
+    "a margin of 7 halves the runners-up, and loses no word that was meant: {tallies}",
+    tallies[1].runners_up * 2 <= tallies[0].runners_up
+      and tallies[1].in_top_three == tallies[0].in_top_three,
+  )
+
+  // With no corrections, these words all tie. With them, "q" is far ahead.
+  tied = words.filter(word => word.text.size > 2).map(word => Word { ..word, weight: 1.0 })
+  options = Options { beam_width: 999, max_slips: 1, margin: 0.0 }
+  var decoder = Decoder(layout, tied + [Word { text: "q", weight: 1.0 }], options)
+  for _ in 0..2 { decoder.tap(Point { x: -999.0, y: -999.0 }) }
+  all = decoder.suggestions(1 << 40)
+  demand("a correction pushes out none of them", all.size == tied.size + 1 and all[0].word == "q")
+}
+
 fn main() {
   words = trials.invented_words(200_000)
   layout = trials.qwerty()
@@ -104,4 +130,5 @@ fn main() {
   demand("a held key is read literally", decoder.literal() == "q".repeat(100_000))
 
   correct_slips(words)
+  leave_out_hopeless_words(words)
 }
