@@ -2,6 +2,8 @@
 
 pub module
 
+part src/proofs/nearkeys
+
 // A panic would end the caller's program, so each index and sum here and in src/ has to be proved.
 must only panic explicitly
 
@@ -365,28 +367,49 @@ pub fn Decoder.suggestions(self, count: Size) -> List<Suggestion> {
   // The best comes first.
   claim every at in 1..result.size { result[at - 1].score >= result[at].score }
 
-  // Each one is a word that the beam keeps, scored by its fit and its weight.
+  // Each one is a word that the beam keeps, scored by its fit and its weight. It's within any
+  // margin, or would be with no corrections.
   claim every suggestion in result {
-    any kept: Match { @keeps(kept) and @is_shown_as(kept, suggestion) }
-  }
-
-  // A word that the beam keeps is only left out if the list is full of words that score as well.
-  claim every kept: Match {
-    if @keeps(kept) {
-      result.any(
-        it => it.word == @vocabulary.words[kept.rank].text and it.score >= costs.score(kept.cost)
-      ) or (result.size == count and result.all(it => it.score >= costs.score(kept.cost)))
+    any kept: Match {
+      @keeps(kept) and @spares(kept) and @is_shown_as(kept, suggestion)
     }
   }
 
-  step = @steps.last() else return []
+  // A word that the beam keeps, within any margin, is only left out if the list is full of words
+  // that score as well.
+  claim every kept: Match {
+    if @keeps(kept) and @is_within_margin(kept, most_slips: 2) {
+      @is_offered(kept, result)
+        or (result.size == count and result.all(it => it.score >= costs.score(kept.cost)))
+    }
+  }
 
-  // A finger that's lifted has reached the end of its word.
-  completes = @options.completes_words and step.input is not :swipe(_)
-  allowed = step.stage.allowed(@steps.size)
-  var matches = ranking.best_matches(allowed, @tree.value, count, completes)
-  if @options.margin is some(margin) {
-    matches = ranking.within(costs.of_margin(margin), matches, allowed, @tree.value, completes)
+  // A correction doesn't push a word out of the margin.
+  claim every plain: Match {
+    if @allows_uncorrected(plain) and count > @vocabulary.words.size { @is_offered(plain, result) }
+  }
+
+  // The margin only filters the list that there would be without it.
+  claim identical(result, @best_matches(count).filter(it => @spares(it)).map(it => @shown(it)))
+
+  spec all = @best_matches(count)
+  matches = @less_hopeless(@best_matches(count))
+  prove every found in matches { @keeps(found) and @spares(found) }
+  prove every found in all {
+    if @spares(found) { matches.has(found) }
+  }
+
+  prove every kept: Match {
+    if @keeps(kept) and @is_within_margin(kept, most_slips: 2) {
+      ranking.has_word(matches, kept)
+        or (matches.size == count and ranking.come_before(matches, kept))
+    }
+  }
+
+  prove every plain: Match {
+    if @allows_uncorrected(plain) and count > @vocabulary.words.size {
+      ranking.has_word(matches, plain)
+    }
   }
 
   prove every found in matches {
@@ -397,12 +420,61 @@ pub fn Decoder.suggestions(self, count: Size) -> List<Suggestion> {
     costs.cheaper_scores_higher(found.cost, other.cost)
   }
 
-  matches.map(found => Suggestion {
+  matches.map(found => @shown(found))
+}
+
+fn Decoder.best_matches(self, count: Size) -> List<Match> {
+  if @steps.is_empty() { return [] }
+  ranking.best_matches(@allowed_beams(), @tree.value, count, @completes())
+}
+
+fn Decoder.less_hopeless(self, take matches: List<Match>) -> List<Match> {
+  proved require every found in matches { @keeps(found) }
+  proved require ranking.are_best(matches, @allowed_beams(), @tree.value, @completes())
+
+  claim result == (old matches).filter(it => @spares(it))
+
+  margin = @options.margin else return matches
+  most = costs.of_margin(margin)
+  (allowed, completes) = (@allowed_beams(), @completes())
+  if matches.is_empty() { return matches }
+  prove every it: Match {
+    @keeps(it) == ranking.is_candidate(it, allowed, @tree.value, completes)
+  }
+
+  prove every it: Match {
+    (@keeps(it) and it.slips == 0) == ranking.is_candidate(it, allowed[..1], @tree.value, completes)
+  }
+
+  prove every it: Match {
+    @is_within_margin(it, most_slips: 2)
+      == ranking.is_near_best(it, most, allowed, @tree.value, completes)
+  }
+
+  prove every it: Match {
+    @is_within_margin(it, most_slips: 0)
+      == ranking.is_near_best(it, most, allowed[..1], @tree.value, completes)
+  }
+
+  ranking.within(most, matches, allowed, @tree.value, completes)
+}
+
+fn Decoder.allowed_beams(self) -> [beams.Beam] { @stage_after(@steps.size).allowed(@steps.size) }
+
+// A finger that's lifted has reached the end of its word.
+fn Decoder.completes(self) -> Bool {
+  @options.completes_words and @steps.last()?.input is not some(:swipe(_))
+}
+
+fn Decoder.shown(self, found: Match) -> Suggestion {
+  proved require found.rank < @vocabulary.words.size, found.cost >= 0
+
+  Suggestion {
     word: @vocabulary.words[found.rank].text,
     score: costs.score(found.cost),
     is_completion: found.is_completion,
     slips: found.slips,
-  })
+  }
 }
 
 // Returns the numbers of the keys that were touched, as they're drawn and with no guessing.
@@ -436,7 +508,8 @@ fn Decoder.next_stage(self, take letter_costs: List<Cost?>) -> Stage {
 }
 
 pub spec fn Decoder.knows_only(self, words: [Word]) -> Bool {
-  every word in @vocabulary.words { is_listed(word.text, words) }
+  @vocabulary.words.size <= words.size
+    and every word in @vocabulary.words { is_listed(word.text, words) }
 }
 
 // Whether `plain` corrects nothing, and is otherwise the same as this one, with the same inputs.
@@ -455,6 +528,11 @@ pub spec fn Decoder.adds_corrections_to(self, plain: Decoder) -> Bool {
     }
 }
 
+// Whether `plain` has no margin, and is otherwise the same as this one, with the same inputs.
+pub spec fn Decoder.adds_margin_to(self, plain: Decoder) -> Bool {
+  identical(plain, Decoder { ..self, options: Options { ..@options, margin: none } })
+}
+
 // Whether the beam has spelled a word, or begun one that may be completed, at this cost.
 spec fn Decoder.keeps(self, it: Match) -> Bool {
   step = @steps.last() else return false
@@ -463,6 +541,34 @@ spec fn Decoder.keeps(self, it: Match) -> Bool {
     and it.cost >= 0
     and 2 * it.slips <= @steps.size
     and ranking.is_candidate(it, step.stage.beams, @tree.value, completes)
+}
+
+// Whether a match is within the margin, if there's one, of every word with up to this many slips.
+spec fn Decoder.is_within_margin(self, it: Match, most_slips: Int) -> Bool {
+  margin = @options.margin else return true
+  every other: Match {
+    if @keeps(other) and other.slips <= most_slips {
+      it.cost - other.cost <= costs.of_margin(margin)
+    }
+  }
+}
+
+// Whether a match could be offered with `max_slips` at 0.
+spec fn Decoder.allows_uncorrected(self, it: Match) -> Bool {
+  @keeps(it) and it.slips == 0 and @is_within_margin(it, most_slips: 0)
+}
+
+// Whether a match is within the margin, or its word would be with no corrections.
+spec fn Decoder.spares(self, it: Match) -> Bool {
+  @is_within_margin(it, most_slips: 2)
+    or any plain: Match { plain.rank == it.rank and @allows_uncorrected(plain) }
+}
+
+spec fn Decoder.is_offered(self, kept: Match, suggestions: [Suggestion]) -> Bool {
+  @keeps(kept)
+    and suggestions.any(
+      it => it.word == @vocabulary.words[kept.rank].text and it.score >= costs.score(kept.cost)
+    )
 }
 
 spec fn Decoder.is_shown_as(self, it: Match, suggestion: Suggestion) -> Bool {

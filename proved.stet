@@ -94,7 +94,8 @@ pub fn suggestions_after(
 }
 
 // Correcting only adds. Whatever a person does, a word that they'd be offered with no corrections
-// is still offered, at no lower a score, unless the list is full.
+// is still offered, at no lower a score, if they ask for enough. With no margin, that's whenever
+// the list isn't full.
 pub fn suggestions_with_and_without(
   layout: Layout,
   words: [Word],
@@ -103,7 +104,7 @@ pub fn suggestions_with_and_without(
   count: Size,
   plain_count: Size,
 ) -> (List<Suggestion>, List<Suggestion>) {
-  claim if succeeds and result.0.size < count {
+  claim if succeeds and (count > words.size or (options.margin is none and result.0.size < count)) {
     every wanted in result.1 {
       result.0.any(it => it.word == wanted.word and it.score >= wanted.score)
     }
@@ -113,11 +114,12 @@ pub fn suggestions_with_and_without(
   var plain = Decoder(layout, words, Options { ..options, max_slips: 0 })
   for action in actions {
     // Both have the same beams for no slips.
-    invariant decoder.adds_corrections_to(plain)
+    invariant decoder.adds_corrections_to(plain) and decoder.knows_only(words)
 
     perform_on_both(edit decoder, edit plain, action)
   }
 
+  proof nearkeys.plain_words_are_spared(decoder, plain, count, plain_count)
   (decoder.suggestions(count), plain.suggestions(plain_count))
 }
 
@@ -141,4 +143,47 @@ fn enter_in_both(edit decoder: Decoder, edit plain: Decoder, input: Input) {
 
   enter(edit decoder, input) catch _ {}
   enter(edit plain, input) catch _ {}
+}
+
+// A margin only takes words away, and never the best. Whatever a person does, those that are left
+// have the same scores and order as with no margin and the same offsets.
+pub fn suggestions_within_margin(
+  layout: Layout,
+  words: [Word],
+  options: Options,
+  actions: [Action],
+  count: Size,
+) -> (List<Suggestion>, List<Suggestion>) {
+  claim if succeeds { nearkeys.is_part_of(result.0, result.1) }
+  claim if succeeds { identical(result.0.first(), result.1.first()) }
+
+  var decoder = Decoder(layout, words, options)
+  var plain = Decoder(layout, words, Options { ..options, margin: none })
+  for action in actions {
+    // Both have the same beams and the same literal reading.
+    invariant decoder.adds_margin_to(plain)
+
+    perform_alike(edit decoder, edit plain, action)
+  }
+
+  proof nearkeys.margin_only_takes_away(decoder, plain, count)
+  (decoder.suggestions(count), plain.suggestions(count))
+}
+
+fn perform_alike(edit decoder: Decoder, edit plain: Decoder, action: Action) {
+  proved require decoder.adds_margin_to(plain)
+
+  claim decoder.adds_margin_to(plain)
+
+  if action is :enter(input) {
+    enter(edit decoder, input) catch _ {}
+    enter(edit plain, input) catch _ {}
+    return
+  }
+
+  perform(edit decoder, action)
+  perform(edit plain, action)
+
+  // That the two learn the same from a word is only tested.
+  plain.restore_offsets(decoder.offsets) catch _ {}
 }

@@ -15,7 +15,7 @@ type Lead { best: Match, subtree: NodeId? }
 pub fn best_matches(beams: [Beam], tree: PrefixTree, count: Size, completes: Bool) -> List<Match> {
   proved require beams.size <= 3, every beam in beams { is_sound(beam, tree) }
 
-  claim result.size <= count
+  claim result.size <= count and result.size <= tree.word_costs.size
   claim every found in result { found.rank < tree.word_costs.size and found.cost >= 0 }
   claim are_distinct(result)
   claim are_in_order(result)
@@ -27,6 +27,8 @@ pub fn best_matches(beams: [Beam], tree: PrefixTree, count: Size, completes: Boo
       has_word(result, other) or (result.size == count and come_before(result, other))
     }
   }
+
+  claim are_best(result, beams, tree, completes)
 
   var leads = first_leads(beams, tree, completes)
   var matches = List<Match>(), seen = Set<Rank>()
@@ -52,6 +54,7 @@ pub fn best_matches(beams: [Beam], tree: PrefixTree, count: Size, completes: Boo
     if seen.add(next.rank) { matches.push(next) }
   }
 
+  proof pigeonhole_in_range(matches, found => Int(found.rank), 0, tree.word_costs.size)
   matches
 }
 
@@ -65,7 +68,10 @@ pub fn within(
   completes: Bool,
 ) -> List<Match> {
   proved require 1 <= beams.size <= 3, every beam in beams { is_sound(beam, tree) }
-  proved require every found in matches { found.cost >= 0 }
+  proved require margin >= 0, every found in matches { found.cost >= 0 }
+  proved require are_best(matches, beams, tree, completes)
+
+  claim result == matches.filter(found => is_spared(found, margin, beams, tree, completes))
 
   best = matches.first() else return []
   is_in_doubt = beams.size > 1 and matches.any(found => found.cost - best.cost > margin)
@@ -76,11 +82,30 @@ pub fn within(
 // Returns all the words that cost at most `margin` over the cheapest.
 fn words_within(margin: Cost, beams: [Beam], tree: PrefixTree, completes: Bool) -> Set<Rank> {
   proved require beams.size <= 3, every beam in beams { is_sound(beam, tree) }
+  proved require margin >= 0
+
+  claim every rank: Rank {
+    result.has(rank) == has_near_best(rank, margin, beams, tree, completes)
+  }
 
   var leads = first_leads(beams, tree, completes), ranks = Set<Rank>()
   best = next_match(edit leads, tree) else return ranks
   ranks.add(best.rank)
   while next_match(edit leads, tree) is some(next) and next.cost - best.cost <= margin {
+    invariant every rank: Rank {
+      if ranks.has(rank) { has_near_best(rank, margin, beams, tree, completes) }
+    }
+
+    invariant every other: Match {
+      if is_pending(other, leads.items(), tree) { is_candidate(other, beams, tree, completes) }
+    }
+
+    invariant every other: Match {
+      if is_candidate(other, beams, tree, completes) {
+        is_pending(other, leads.items(), tree) or ranks.has(other.rank)
+      }
+    }
+
     ranks.add(next.rank)
   }
 
@@ -255,6 +280,56 @@ pub spec fn is_candidate(it: Match, beams: [Beam], tree: PrefixTree, completes: 
   it.slips < beams.size and any prefix in beams[it.slips] { it.follows(prefix, tree, completes) }
 }
 
+// Whether no candidate is cheaper than this by more than the margin.
+pub spec fn is_near_best(
+  it: Match,
+  margin: Int,
+  beams: [Beam],
+  tree: PrefixTree,
+  completes: Bool,
+) -> Bool {
+  every other: Match {
+    if is_candidate(other, beams, tree, completes) { it.cost - other.cost <= margin }
+  }
+}
+
+pub spec fn has_near_best(
+  rank: Rank,
+  margin: Int,
+  beams: [Beam],
+  tree: PrefixTree,
+  completes: Bool,
+) -> Bool {
+  any it: Match {
+    it.rank == rank
+      and is_candidate(it, beams, tree, completes)
+      and is_near_best(it, margin, beams, tree, completes)
+  }
+}
+
+// Whether a match is within the margin, or its word would be with no corrections.
+pub spec fn is_spared(
+  it: Match,
+  margin: Int,
+  beams: [Beam],
+  tree: PrefixTree,
+  completes: Bool,
+) -> Bool {
+  is_near_best(it, margin, beams, tree, completes)
+    or (beams.size > 0 and has_near_best(it.rank, margin, beams[..1], tree, completes))
+}
+
+// Whether each match is its word's cheapest candidate, and the first is the cheapest of all.
+pub spec fn are_best(matches: [Match], beams: [Beam], tree: PrefixTree, completes: Bool) -> Bool {
+  every at, found in matches {
+    is_candidate(found, beams, tree, completes) and every other: Match {
+      if is_candidate(other, beams, tree, completes) and (at == 0 or other.rank == found.rank) {
+        found.cost <= other.cost
+      }
+    }
+  }
+}
+
 spec fn Match.follows(self, prefix: Hypothesis, tree: PrefixTree, completes: Bool) -> Bool {
   cost = prefix.cost + @slips * costs.slip
   (tree.ends_at(Int(prefix.node), @rank) and @is_priced(cost, @slips, false, tree))
@@ -283,7 +358,9 @@ pub spec fn are_distinct(matches: [Match]) -> Bool {
 }
 
 pub spec fn are_in_order(matches: [Match]) -> Bool {
-  every at in 1..matches.size { matches[at - 1].cost <= matches[at].cost }
+  every later in 0..matches.size {
+    every earlier in 0..later { matches[earlier].cost <= matches[later].cost }
+  }
 }
 
 // Whether the matches have the same word as `other`, at no greater cost.

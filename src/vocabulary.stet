@@ -28,6 +28,8 @@ pub fn Vocabulary.new(given: [Word]) -> Vocabulary fails VocabularyError {
     every word in result.words { is_listed(word.text, given) }
   }
 
+  claim if succeeds { result.words.size <= given.size }
+
   // No word is lost.
   claim if succeeds {
     every word in given { is_listed(word.text, result.words) }
