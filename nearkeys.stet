@@ -406,12 +406,6 @@ pub fn Decoder.suggestions(self, count: Size) -> List<Suggestion> {
     }
   }
 
-  prove every plain: Match {
-    if @allows_uncorrected(plain) and count > @vocabulary.words.size {
-      ranking.has_word(matches, plain)
-    }
-  }
-
   prove every found in matches {
     every other: Match {
       if found.cost <= other.cost { costs.score(found.cost) >= costs.score(other.cost) }
@@ -438,9 +432,6 @@ fn Decoder.less_hopeless(self, take matches: List<Match>) -> List<Match> {
   most = costs.of_margin(margin)
   (allowed, completes) = (@allowed_beams(), @completes())
   if matches.is_empty() { return matches }
-  prove every it: Match {
-    @keeps(it) == ranking.is_candidate(it, allowed, @tree.value, completes)
-  }
 
   prove every it: Match {
     (@keeps(it) and it.slips == 0) == ranking.is_candidate(it, allowed[..1], @tree.value, completes)

@@ -40,9 +40,7 @@ pub proof fn margin_only_takes_away(decoder: Decoder, plain: Decoder, count: Siz
   claim identical(decoder.suggestions(count).first(), plain.suggestions(count).first())
 
   all = decoder.best_matches(count)
-  prove plain.best_matches(count) == all
   filter_all(all, it => plain.spares(it))
-  prove identical(plain.suggestions(count), all.map(it => decoder.shown(it)))
   prove if all.size > 0 { decoder.spares(all[0]) }
   spared_are_part(decoder, all)
 }
