@@ -6,6 +6,8 @@ beyond the margin that's within it with `max_slips` at 0. With the words "house"
 margin of 5, tapping h o s u e offers "horse" at -20 with no corrections, but corrects to "house" at
 -7. The margin's ticket would then leave "horse" out, and rule 13 keeps it. The ticket doesn't name
 that rule, so the word stays for now, and a margin removes fewer words when the best is a correction.
+On the 200,000 words with a margin of 7, that's 0.1 to 0.25 more of the top three for a word that was
+tapped with a missed, extra or swapped input, and none for clean typing.
 
 ## Rules that must always hold
 1. I'm never offered a word that isn't in the vocabulary.
@@ -49,7 +51,7 @@ that rule, so the word stays for now, and a margin removes fewer words when the 
   same margin would let it be offered with `max_slips` at 0 (rule 13).
 - A margin takes words from the list of as many as I asked for, and no later word fills the gap. So
   asking for more can lengthen a list that wasn't full, by a word that rule 13 keeps.
-- A margin is any finite number from 0 up. It's rounded to the nearest thousandth, with halves going up.
+- A margin that's halfway between two thousandths is rounded up.
 - A letter is one Unicode character once accents are composed, so a key marked "ch" types c or h.
 - A shared key reads literally as its first letter, and a swipe as the keys that it crosses.
 - The literal reading follows the keys as drawn, whatever has been learned.

@@ -39,7 +39,7 @@ demo/main.stet also shows a swipe, a phone keypad and learning. Build it with
 | `Layout.of_rows(rows, key_width, key_height)` | Makes centered rows of equal keys, such as `["abc def", "ghi jkl"]`. |
 | `Decoder(layout, words, options)` | Takes words whose weights are above 0. It fails on one that the layout can't type. A copy shares the vocabulary, so it's cheap to have one for each person. |
 | `typable_words(layout, words)` | Leaves out the words that the layout can't type. |
-| `Options { beam_width, completes_words, max_slips }` | How many prefixes are kept (256), whether started words are completed (true), and how many slips are corrected in a word (0). With only two or three keys, widen the beam, or rare words may be dropped. |
+| `Options { beam_width, completes_words, max_slips, margin }` | How many prefixes are kept (256), whether started words are completed (true), how many slips are corrected in a word (0), and how far below the best a word may score (no limit). With only two or three keys, widen the beam, or rare words may be dropped. |
 
 Case is ignored. Accents and punctuation are only typed if the layout has keys for them, so the
 keyboard above offers "café" for `cafe` and "don't" for `dont`. A suggestion is always written as
@@ -62,7 +62,7 @@ your list has it, and the literal reading as your keys are marked.
 | `press(key)` | Adds one of a key's letters. `key` is its position in the layout. |
 | `swipe(path)` | Adds letters whose keys the path passes in order. The three can be mixed. |
 | `undo()`, `clear()` | Take back the last input, or all of them. |
-| `suggestions(count)` | Returns `Suggestion { word, score, is_completion, slips }`, best first. |
+| `suggestions(count)` | Returns `Suggestion { word, score, is_completion, slips }`, best first. A margin may leave fewer. |
 | `literal()`, `literal_keys()` | Return what was touched, with no guessing. |
 | `confirm(word)` | Learns from the person's choice, and starts the next word. |
 | `offsets`, `restore_offsets(offsets)` | Let you save what's been learned, for example as JSON, and bring it back. |
@@ -92,6 +92,21 @@ with up to that many slips, anywhere in them.
 - Nothing is corrected in a word that has a swipe, or in the literal reading.
 - Confirming a word whose best reading has a slip teaches nothing and returns 0. That's judged on all
   of its readings, even if it wasn't offered. The literal reading always teaches as usual.
+
+## Leaving out hopeless suggestions
+A tap can stand for any letter, so by default the list is usually full, however bad the runners-up are.
+`Options { margin: 7.0 }` leaves out each word that scores more than 7 below the best suggestion.
+**7 is a good value to start with.** On the 200,000 words below, it removes two thirds of the second
+and third suggestions for taps, and the right word is in the top three as often as before.
+
+- A margin is any finite number from 0 up, in the same unit as scores, and is rounded to the nearest
+  thousandth. A word that's exactly at the margin stays, so 0 keeps the words that tie for best.
+- It only takes words out of the list that you'd get without it, and never the first.
+- It applies to taps, presses, swipes, started words and corrections. It's judged afresh after each
+  input, so a word can come back. The literal reading and learning don't depend on it.
+- There's one exception, since correcting only adds. A word stays if the same margin would let it be
+  offered with `max_slips` at 0, however far ahead a correction is. Finding those words usually takes
+  under 1 ms, but took 85 ms when all 200,000 were made to tie.
 
 ## Accuracy and speed
 bench/main.stet simulates a typist whose aim is off by 0.35 of a key (one standard deviation), on
@@ -128,6 +143,18 @@ in the top three, and the time for a word.
 A tap on a far key does a little worse with the option on, since it costs up to 10 and another word's
 slip costs 7.
 
+With a margin, each cell has how often the right word is in the top three once it's been typed in full,
+and how many of the three are offered on average. The time for a word is about the same.
+
+| Input | No margin | 10 | 7 | 5 | 3 |
+|-|-|-|-|-|-|
+| Taps | 99.0%, 3.0 | 99.0%, 1.9 | 99.0%, 1.6 | 99.0%, 1.5 | 98.5%, 1.2 |
+| Swipes | 95.2%, 3.0 | 95.2%, 2.2 | 95.2%, 1.9 | 95.1%, 1.7 | 94.7%, 1.4 |
+| Presses on a phone keypad | 98.8%, 1.9 | 98.8%, 1.8 | 98.8%, 1.7 | 98.6%, 1.5 | 98.3%, 1.3 |
+| Taps with `max_slips: 1`, and no slip | 99.5%, 3.0 | 99.5%, 1.8 | 99.5%, 1.5 | 99.5%, 1.3 | 99.4%, 1.2 |
+| One missed | 77.1%, 3.0 | 77.1%, 2.8 | 77.1%, 2.5 | 77.1%, 2.3 | 76.4%, 2.0 |
+| One on a wrong key | 80.7%, 3.0 | 80.7%, 2.4 | 80.5%, 2.2 | 80.3%, 1.9 | 79.3%, 1.7 |
+
 ## What's proved
 `stet prove --list-claims` lists the claims. The proofs take Stet's libraries on trust, and suppose
 that memory doesn't run out. They don't say that a call ends, or how long it takes.
@@ -135,9 +162,11 @@ that memory doesn't run out. They don't say that a call ends, or how long it tak
 | Proved | Where the proof stops |
 |-|-|
 | Whatever has been typed, undone or confirmed, every suggestion is a word that you gave. | |
-| Suggestions come best first, and no word comes twice. A word that the beam keeps is only left out if the list is full of words that score as well, or there are too few inputs yet for its slips. | What an input or a weight costs, and that each word is filed under its own spelling, are only tested. So is the order of equal scores. |
+| Suggestions come best first, and no word comes twice. A word that the beam keeps is only left out if the list is full of words that score as well, if there are too few inputs yet for its slips, or if it's beyond the margin. | What an input or a weight costs, and that each word is filed under its own spelling, are only tested. So is the order of equal scores. |
 | Started words are among those ranked, unless that's turned off or the last input was a swipe. | |
-| Correcting only adds. With the same input, offsets and beam width, a word that's offered with `max_slips` at 0 is offered at 1 or 2 with at least that score, if you ask for enough. | |
+| A margin only takes words away. With the same input and offsets, those that are left have the same scores and order as with no margin, and the first is the same. | That learning doesn't depend on the margin is only tested. |
+| Every suggestion is within the margin of the best, or would be with `max_slips` at 0. | How the margin is rounded is only tested. |
+| Correcting only adds. With the same input, offsets, beam width and margin, a word that's offered with `max_slips` at 0 is offered at 1 or 2 with at least that score, if you ask for enough. | With a margin, it's proved for a `count` that's over the number of words. |
 | No suggestion's `slips` is over `max_slips`, or over one for every two inputs. It's 0 if the word has a swipe. | That each kind of slip is found and counted, and which of a word's equal readings is shown, are only tested. |
 | Every finite tap is accepted, and adds one key to `literal_keys()`. If it landed on any key as drawn, that's one that it landed on. A press adds its own key, and a swipe adds the drawn keys under its samples. | Where a swipe's samples fall, and which key is read in a gap or an overlap, are only tested. |
 | `literal()` is the first letter of each of those keys, exactly as it's written there. | Where that letter ends, on a key of vowel signs or Korean letters, is only tested. |
@@ -157,11 +186,13 @@ These would panic. No input is known to fail the first two.
 - Making a decoder also checks that there are under 2^32 letters, words and prefixes.
 - An `Offset` that you build has to be in range. One that's read from JSON is refused if it isn't.
 - `beam_width` has to be at least 1, and the `count` of suggestions at least 0. Neither may pass 2^56.
-- `max_slips` has to be 0, 1 or 2.
+- `max_slips` has to be 0, 1 or 2, and a `margin` has to be finite and at least 0.
 
 ## What's only tested
 - Scores are compared with models that score every word, for taps, presses, swipes and mixes of them.
 - Corrections, and which confirmed words teach, are compared with a model that tries every reading.
+- Which words a margin leaves is compared with that model too. That it changes neither the literal
+  reading nor learning is tested on generated taps, presses and swipes.
 - That a word with a swipe is offered and learned from as with `max_slips` at 0 is tested on generated
   input.
 - That the tree files each word under its spelling is tested on generated vocabularies.
