@@ -5,7 +5,7 @@ keyboard layout, and learns where a person tends to land. It's for watches, remo
 accessibility switches. It uses no files, clock or network.
 
 Add it to your program with `stet add PATH/TO/nearkeys local/nearkeys`. The first time, that takes
-about half a minute on four cores, while Stet proves the package's indexes and sums. Then:
+a minute or two on four cores, while Stet proves the package's indexes and sums. Then:
 
 ```stet
 import local/nearkeys { Decoder, Layout, Point, Word }
