@@ -159,21 +159,27 @@ and how many of the three are offered on average. The time for a word is about t
 `stet prove --list-claims` lists the claims. The proofs take Stet's libraries on trust, and suppose
 that memory doesn't run out. They don't say that a call ends, or how long it takes.
 
+Several of the rules below rest on three things that are only tested:
+- **That your word is found.** No proof says which keys spell a word, or which prefixes the beam keeps.
+  So none says that the right keys offer the right word, or any word. A full beam can drop the best one.
+- **What a word scores** for its weight and for each input.
+- **Where a key's edges are,** and how a touch's distance from a key is measured.
+
 | Proved | Where the proof stops |
 |-|-|
 | Whatever has been typed, undone or confirmed, every suggestion is a word that you gave. | |
-| Suggestions come best first, and no word comes twice. A word that the beam keeps is only left out if the list is full of words that score as well, if there are too few inputs yet for its slips, or if it's beyond the margin. | What an input or a weight costs, and that each word is filed under its own spelling, are only tested. So is the order of equal scores. |
+| Suggestions come best first, and no word comes twice. A word that the beam keeps is only left out if the list is full of words that score as well, if there are too few inputs yet for its slips, or if it's beyond the margin. | The order of equal scores is only tested. |
 | Started words are among those ranked, unless that's turned off or the last input was a swipe. | |
 | A margin only takes words away. With the same input and offsets, those that are left have the same scores and order as with no margin, and the first is the same. | That learning doesn't depend on the margin is only tested. |
-| Every suggestion is within the margin of the best, or would be with `max_slips` at 0. | How the margin is rounded is only tested. |
-| Correcting only adds. With the same input, offsets, beam width and margin, a word that's offered with `max_slips` at 0 is offered at 1 or 2 with at least that score, if you ask for enough. | With a margin, it's proved for a `count` that's over the number of words. |
+| Every suggestion is within the margin of the best, unless that margin would let the word be offered with `max_slips` at 0. | That the margin used is the number you gave, to the nearest thousandth, is only tested. |
+| Correcting only adds. With the same input, offsets, beam width and margin, a word that's offered with `max_slips` at 0 is offered at 1 or 2 with at least that score, if you ask for enough. | With no margin, you've asked for enough if the list isn't full. With one, `count` has to be over the number of words that you gave. |
 | No suggestion's `slips` is over `max_slips`, or over one for every two inputs. It's 0 if the word has a swipe. | That each kind of slip is found and counted, and which of a word's equal readings is shown, are only tested. |
 | Every finite tap is accepted, and adds one key to `literal_keys()`. If it landed on any key as drawn, that's one that it landed on. A press adds its own key, and a swipe adds the drawn keys under its samples. | Where a swipe's samples fall, and which key is read in a gap or an overlap, are only tested. |
 | `literal()` is the first letter of each of those keys, exactly as it's written there. | Where that letter ends, on a key of vowel signs or Korean letters, is only tested. |
 | Undoing a tap, a press or a swipe that was just made restores the whole decoder, and so its suggestions, exactly. The suggestions come back even if `restore_offsets` came in between. | |
-| A key's learned center is always inside that key. | Where a key's edges are is only tested. |
-| A word that was only pressed moves no key. Learning is only given a tap or a swipe's start, and nothing after a swipe. It ignores a touch that's over a key from its target's learned center. | Which key is the target, how far the centers move, that unused keys don't drift, and that a word with a slip teaches nothing, are only tested. |
-| No more prefixes are kept than the beam's width for each number of slips up to `max_slips`, after an input or from one letter of a swipe to the next. | Which ones are kept, and that none is kept twice, are only tested. A bounded beam can drop the best word. |
+| A key's learned center is always inside that key. | |
+| A word that was only pressed moves no key. Only a tap or a swipe's start is learned from, and nothing after a swipe. A touch is ignored if it's more than one key away from the learned center of the key that was meant. | Which key was meant, how far the centers move, that unused keys don't drift, and that a word with a slip teaches nothing, are only tested. |
+| No more prefixes are kept than the beam's width for each number of slips up to `max_slips`, after an input or from one letter of a swipe to the next. | Which ones are kept, and that none is kept twice, are only tested. |
 | A refused input changes nothing, and only `confirm` and `restore_offsets` change the offsets. | |
 | Every index is in range and every sum fits, in the prefix tree too. Once you have a decoder, none of its calls can panic. | `swipe` has the one check below, and arguments have to fit their types. |
 
