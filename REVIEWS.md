@@ -51,3 +51,44 @@ I added the package to a new program, as README.md says, and tried it from there
 
 Too small to count: NOTES.md says that a halfway margin is rounded up. 3.1245 is, but 0.5005 and 4.0005,
 which a float can't hold exactly, are rounded down.
+
+## 2027-01-08, at 12f1857
+A second look at the same code, from a new program, where the review above didn't look.
+- Real word lists in 30 languages, on their own alphabets: pressing the right keys offered each word
+  tried (up to 4,000 a language), and confirming dead-center taps moved no key. Armenian և is typed as
+  եվ, and not as եւ. A sweep of Unicode, as keys, in words and in both cases, showed nothing else that a
+  real keyboard would meet, beyond bug 1 above.
+- Swipes with noise, tremors and pauses, and on ring, split, doubled and shared-key layouts, or with keys
+  of mixed sizes.
+- Learning stayed steady over 3,000 words that each confirmed the first suggestion, right or wrong.
+- 16 copies of one decoder gave the same answers in concurrent tasks, one after another, and built as
+  JavaScript. Their offsets came back exactly from JSON.
+
+Below, the keyboard is README.md's, with keys 20 by 30, and the words are `invented_words(200_000)` from
+bench/trials.stet. "Common" means the 300 heaviest that have four letters or more.
+
+### Bugs
+**1. If a finger trembles on its first key, a perfect swipe after that often doesn't offer the word.**
+- Input: default options, and one swipe. It starts at (50, 15), the center of e, and goes to (56, 15)
+  and (44, 15) twelve times, which never leaves that key. Then it goes straight through the centers of
+  e, v, a and w: (50, 15), (100, 75), (20, 45) and (30, 15).
+- Right answer: "evaw" first. It's the 29th heaviest word, the path passes exactly its keys, and NOTES.md
+  says that a swipe's "speed and pauses aren't used". By the package's own scores, which a beam of
+  1,000 shows, it's at -46.259 and over 9 ahead of any other word.
+- What happened: "eva" comes first at -60.801, and "evaw" isn't offered, however many I ask for.
+- That start loses 143 of the 300 common words. The same trembling on the last key loses none, and nor
+  does holding still. A smooth tremor of that size, at 6 Hz for two seconds, loses 128. It also loses 42
+  of the 300 commonest in a list of just 10,769 English words, where "show" gives "allow".
+- README.md does say that a full beam can drop the best word. I count this anyway, since it's the
+  commonest words on the ordinary keyboard, and the package is meant for people who can't aim well.
+
+### For the owner to decide
+- **Should small keys that a swipe doesn't use make it worse?** I added keys of 10 by 15 above the
+  letters, for digits and punctuation, and swiped the common words with an aim that's off by 0.35 of a
+  key. With none or 25 of them, the right word was first 293 times in 300, and always offered. With 27,
+  so that they outnumber the letters, it was first 273 times, and 7 weren't offered at all. With 27 keys
+  of 7 by 10, that was 214 and 43. Neither README.md nor NOTES.md mentions this.
+- **Should README.md advise a wider beam for slips on a phone keypad?** On `abc def`, `ghi jkl mno`,
+  `pqrs tuv wxyz` with `max_slips: 1`, pressing the keys of "sabaulic" offers nothing, though "sabamulic"
+  is one missed letter away. Of 1,000 words of six letters or more, drawn evenly from the list, 177
+  weren't offered after one missed press. All were rare, and a beam of 2,000 lost none.
