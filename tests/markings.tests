@@ -1,6 +1,7 @@
 // Checks of what a keyboard's markings decide, and of what they mustn't.
 
 import nearkeys { Decoder, Layout, Options, Point, Suggestion, Word }
+import unicode
 import ./fixtures { centers, offered, press_out, tap_out }
 
 // `keys_for` has each word of a list, and the keys that should type it.
@@ -34,7 +35,18 @@ pub type Gesture = tap(Touch) | press(KeyNumber) | swipe(Touch, Touch)
 
 // The same text is confirmed on both keyboards, unless it's each one's own literal reading.
 pub type Choice = best | first_literal | second_literal | own_literal
-pub data Attempt { gestures: [Gesture?; 4], choice: Choice }
+
+// Its accents may be written differently on each.
+pub type Form = unchanged | composed | taken_apart
+pub data Attempt { gestures: [Gesture?; 4], choice: Choice, forms: [Form; 2] }
+
+pub fn Form.of(self, text: Str) -> Text {
+  match self {
+    :unchanged => text
+    :composed => unicode.nfc(text)
+    :taken_apart => unicode.nfd(text)
+  }
+}
 
 // Types the same on two layouts of six keys, which have to offer and learn just the same.
 pub fn expect_alike(first: Layout, second: Layout, texts: [Text], attempts: [Attempt]) {
@@ -55,7 +67,7 @@ pub fn expect_alike(first: Layout, second: Layout, texts: [Text], attempts: [Att
         :own_literal => decoder.literal()
       })
 
-      learned = [0, 1].map(side => pair[side].confirm(chosen[side]))
+      learned = [0, 1].map(side => pair[side].confirm(attempt.forms[side].of(chosen[side])))
       expect learned[0] == learned[1] and pair[0].offsets == pair[1].offsets
     }
   }

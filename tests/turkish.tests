@@ -101,6 +101,7 @@ const twins: List<(Str, Str)> = [
   ("abcç def gğhıi jkl mnoö ı", "ABCÇ DEF GĞHIİ JKL MNOÖ I"),
   ("ı i b î \u{302} \u{307}", "I İ B Î \u{302} \u{307}"),
   ("ı i b ' g\u{303} ç", "I İ B ’ G\u{303} Ç"),
+  ("ı i b g\u{303} î \u{323}", "I I\u{307} B G\u{303} I\u{302} \u{323}"),
 ]
 
 test "a Turkish keyboard offers and learns the same in capitals as in small letters" (
