@@ -35,6 +35,8 @@ tapped with a missed, extra or swapped input, and none for clean typing.
 15. A margin only takes words away. Those that are left have the same scores and order as with no
     margin.
 16. The best suggestion is never left out, however low it scores.
+17. A keyboard offers and learns the same whether its letters are written composed or taken apart, on
+    its keys or in the word that I confirm.
 
 ## Other rules
 - With `max_slips` at 0, each tap or press is exactly one letter. At 1 or 2, that many missed, extra,
@@ -57,6 +59,8 @@ tapped with a missed, extra or swapped input, and none for clean typing.
 - The literal reading follows the keys as drawn, whatever has been learned.
 - A key's literal reading keeps its case, and any marks on its first letter that don't compose. A key
   that only has marks, such as vowel signs, reads as the first of them.
+- A confirmed word counts as the literal reading if they only differ in how accents are composed, or
+  in the ways of rules 11 and 12. For that, a Turkish i and ı are alike when they have an accent.
 - Confirming an unknown word doesn't add it to the vocabulary.
 - A word's other marks like an apostrophe, such as ‘ and ʼ, are typed as ' is, unless they have a key.
 - On a Turkish layout, any accented i or I with no key, such as Î or í, is typed as the dotted letter.

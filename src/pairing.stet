@@ -23,3 +23,19 @@ pub fn Pairing.unified(self, take text: Text) -> Text {
 
   text
 }
+
+// Returns a text in the one form that it has however the keys that read as it are marked, with
+// their accents composed or not.
+pub fn Pairing.comparable(self, text: Str) -> Text {
+  parts = @unified(unicode.nfd(text))
+  if not @is_turkish { return parts }
+
+  // An accent hides which i it's on. Î is the capital of î, and also of ı and a key for the accent.
+  var plain = ""
+  for letter in unicode.graphemes(parts) {
+    marks = letter.strip_prefix("i") else letter.strip_prefix("ı") else ""
+    plain.add(if marks.is_empty() { letter } else { "i" + marks.replace("\u{307}", "") })
+  }
+
+  plain
+}
