@@ -1,7 +1,7 @@
-// Which keys type a straight and a curly apostrophe.
+// Which keys type a straight, a curly and a Ukrainian apostrophe.
 
 import nearkeys { Decoder, Layout, Suggestion }
-import ./fixtures { offered, press_out, tap_out, weighted }
+import ./fixtures { even, offered, press_out, tap_out, weighted }
 import ./markings { Attempt, expect_alike, expect_typed_by }
 
 fn english_with(apostrophes: Str) -> Decoder {
@@ -34,6 +34,28 @@ test "an apostrophe is only left out if there's no key for either kind" {
 test "with a key for each apostrophe, each types its own" {
   (typed, expected) = each(("don't", "don't"), ("don’t", ""))
   var decoder = english_with("' ’")
+  press_out(edit decoder, typed)
+  expect offered(decoder, 9).join(" ") == expected
+}
+
+const balls = "м'яч мʼяч м’яч"
+
+test "a lone Ukrainian apostrophe key types all three kinds, and isn't left out" {
+  var decoder = Decoder(Layout.of_rows(["м ʼ я ч"], 20.0, 30.0), even(balls))
+  press_out(edit decoder, "мʼяч")
+  expect decoder.suggestions(9)
+    == balls.words().map(word => Suggestion { word, score: 0.0, is_completion: false })
+  expect decoder.literal() == "мʼяч"
+
+  decoder.clear()
+  press_out(edit decoder, "мяч")
+  expect offered(decoder, 9) == []
+}
+
+test "beside another apostrophe key, the Ukrainian one only types its own" {
+  other = each("'", "’")
+  (typed, expected) = each(("мʼяч", "мʼяч"), ("м{other}яч", "м'яч м’яч"))
+  var decoder = Decoder(Layout.of_rows(["м ʼ я ч {other}"], 20.0, 30.0), even(balls))
   press_out(edit decoder, typed)
   expect offered(decoder, 9).join(" ") == expected
 }
