@@ -76,7 +76,7 @@ fn written(pieces: [Piece?], form: fn(Piece) -> Text) -> Text {
 }
 
 test "any word is typed with the apostrophes that the layout has" (words: List<[Piece?; 4]>) {
-  for apostrophes in ["'", "’", "' ’", "’ '", ""] {
+  for apostrophes in ["'", "’", "ʼ", "' ’", "’ '", ""] {
     keys_for = Map.of(
       words,
       word => (
@@ -84,6 +84,7 @@ test "any word is typed with the apostrophes that the layout has" (words: List<[
         written(word, it => match apostrophes {
           "'" => it.on_straight
           "’" => it.on_curly
+          "ʼ" => it.on_straight.replace("'", "ʼ")
           "" => it.on_neither
           else => it.on_both
         }),
@@ -98,17 +99,20 @@ test "a lone apostrophe offers and learns the same, whichever way it's marked" (
   words: List<[Piece?; 4]>,
   attempts: List<Attempt>,
 ) {
+  texts = words.map(word => written(word, it => it.text))
+
   // It has a key of its own, or shares two, or is among keys that read as several characters.
   for row in ["a ' b c d e", "a' 'b b c d e", "a ' b g\u{303} कि \u{301}"] {
-    straight = Layout.of_rows([row], 20.0, 30.0)
-    curly = Layout.of_rows([row.replace("'", "’")], 20.0, 30.0)
-    expect_alike(straight, curly, words.map(word => written(word, it => it.text)), attempts)
+    for marks in [["'", "’"], ["'", "ʼ"], ["’", "ʼ"]] {
+      layouts = marks.map(mark => Layout.of_rows([row.replace("'", mark)], 20.0, 30.0))
+      expect_alike(layouts[0], layouts[1], texts, attempts)
+    }
   }
 }
 
 test "what I tapped teaches a key at a time, whichever apostrophe I confirm it with" {
-  key = each("'", "’")
+  key = each("'", "’", "ʼ")
   var decoder = Decoder(Layout.of_rows(["a {key} b g\u{303}"], 20.0, 30.0), [])
   tap_out(edit decoder, "{key}ga")
-  expect decoder.confirm(each("'g\u{303}a", "’g\u{303}a")) == 3
+  expect decoder.confirm(each("'g\u{303}a", "’g\u{303}a", "ʼg\u{303}a")) == 3
 }
