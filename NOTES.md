@@ -25,7 +25,7 @@ tapped with a missed, extra or swapped input, and none for clean typing.
 10. I get each suggestion exactly as my list has it, and the literal reading exactly as my keys are
     marked.
 11. A keyboard with one apostrophe key offers the same words with the same scores, and learns the
-    same, whether that key is marked ' or ’.
+    same, whether that key is marked ', ’ or ʼ.
 12. A Turkish keyboard offers the same words with the same scores, and learns the same, whether it's
     marked in capitals or in small letters.
 13. Correcting only adds. For the same input and learned offsets, at any beam width, every word that I

@@ -45,7 +45,8 @@ Case is ignored. Accents and punctuation are only typed if the layout has keys f
 keyboard above offers "café" for `cafe` and "don't" for `dont`. A suggestion is always written as
 your list has it, and the literal reading as your keys are marked.
 - If a layout has just one of `'` and `’`, that key types both. If it has both, each types its own.
-  If it has neither, both are left out.
+  If it has neither, a key for the Ukrainian `ʼ` (U+02BC) works just as a `'` key would, and with no
+  such key they're left out.
 - On a layout that has both i and ı, or both İ and I, the capital of i is İ and the capital of ı is I,
   on the keys and in every word. So "India" begins with ı there. An î with no key is typed as the
   dotted letter.
@@ -207,7 +208,8 @@ These would panic. No input is known to fail the first two.
 - That unused keys don't drift, and what a confirmed literal reading teaches, are tested on generated
   taps.
 - Which keys type apostrophes and Turkish letters is tested on generated words. That a keyboard offers
-  and learns the same with either apostrophe, or in either Turkish case, is tested on generated input.
+  and learns the same with any of the three apostrophes, in either Turkish case, and with its letters
+  composed or taken apart, is tested on generated input.
 - Other spelling, which vocabularies are accepted, where a key's edges are, a swipe's samples and that
   learning follows a habit are tested by examples.
 - Scripts add the package to a new program, upgrade one from the first version, run the example above

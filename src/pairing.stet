@@ -3,20 +3,32 @@
 import unicode
 import ./layout { Layout }
 
-pub type Pairing { has_one_apostrophe: Bool, is_turkish: Bool }
+// Ukrainian keyboards have this apostrophe, which Unicode counts as a letter.
+const modifier_apostrophe = '\u{2bc}'
+
+// `apostrophes` has the other marks that are the same letter as a straight apostrophe.
+pub type Pairing { apostrophes: List<Char>, is_turkish: Bool }
 
 pub fn Pairing.new(layout: Layout) -> Pairing {
   marked = layout.keys.flat_map(key => unicode.nfc(key.letters).char_list())
   Pairing {
-    has_one_apostrophe: marked.has('\'') != marked.has('’'),
+    apostrophes: paired_apostrophes(marked),
     is_turkish: (marked.has('i') and marked.has('ı')) or (marked.has('İ') and marked.has('I')),
+  }
+}
+
+fn paired_apostrophes(marked: [Char]) -> List<Char> {
+  match (marked.has('\''), marked.has('’'), marked.has(modifier_apostrophe)) {
+    (true, true, _) | (false, false, false) => []
+    (true, false, true) | (false, true, true) => ['’']
+    (true, false, false) | (false, true, false) | (false, false, true) => ['’', modifier_apostrophe]
   }
 }
 
 // Returns a text in the one form that it has whichever apostrophe a lone key is marked with, and
 // whichever case a Turkish keyboard is marked in.
 pub fn Pairing.unified(self, take text: Text) -> Text {
-  if @has_one_apostrophe { text = text.replace("’", "'") }
+  for apostrophe in @apostrophes { text = text.replace("{apostrophe}", "'") }
   if @is_turkish {
     text = unicode.fold_simple(text.replace("I", "ı").replace("İ", "i"))
   }
