@@ -2,7 +2,7 @@
 
 import nearkeys { Decoder, Layout, Offset, Options, Point, Suggestion }
 import unicode
-import ./fixtures { even }
+import ./fixtures { even, offered }
 import ./markings { Attempt, KeyNumber, expect_alike }
 
 test "what I tapped teaches as much on Turkish capitals whose İ is taken apart" {
@@ -25,6 +25,9 @@ const composed_rows: List<Str> = [
   "İ I G\u{303} A Î \u{307}",
   "i ı g\u{303} î \u{302} \u{323}",
   "가 각 \u{1100} \u{1161} \u{11a8} g\u{303}",
+  "\u{95c} ड \u{93c} \u{95b}\u{95e} \u{929} कि",
+  "\u{fb2c} \u{fb2a} ש \u{5bc} \u{5b8} g\u{303}",
+  "\u{f43} \u{f42} \u{f73}\u{f7a} \u{9cb}\u{9cc} \u{344} g\u{303}",
 ]
 
 // Writes a word with the labels of some of a layout's keys.
@@ -72,4 +75,76 @@ test "the Bengali য় and the Punjabi ਸ਼ each take one press" {
   punjabi = each("\u{a36}", "ਸ\u{a3c}") + "ਹਿਰ"
   other = Layout.of_rows(["\u{a36} ਹ \u{0a3f} ਰ"], 20.0, 30.0)
   expect pressed(Decoder(other, even(punjabi)), [0, 1, 2, 3]) == only(punjabi)
+}
+
+// Every character that Unicode also writes as several.
+fn composites() -> List<Text> {
+  chars = List.filled_by(0x11_0000, code => u32(code)).filter_map(code => Char.of(code))
+  chars.map(char => "{char}").filter(text => unicode.nfd(text).char_count() > 1)
+}
+
+// Whether a key types just these of the words, and a tap on it teaches that key.
+fn types(row: Str, key: Int, wanted: [Text], others: [Text]) -> Bool {
+  layout = Layout.of_rows([row], 20.0, 30.0)
+  words = even((wanted + others).join(" "))
+  var decoder = Decoder(layout, words, Options { completes_words: false })
+  decoder.press(key)
+  if offered(decoder, 9).sorted() != wanted.sorted() { return false }
+
+  decoder.clear()
+  for word in wanted {
+    decoder.tap(layout.keys[key].center)
+    if decoder.confirm(word) != 1 { return false }
+  }
+
+  decoder.offsets.all(offset => offset == Offset {})
+}
+
+test "any letter that Unicode has as one character takes one press, however it's written" {
+  failing = composites().filter(letter => {
+    apart = unicode.nfd(letter)
+    parts = apart.char_list().map(part => "{part}")
+
+    // The two added marks have no key, and the first sorts in among many letters' own marks.
+    forms: List<Text> = [letter, apart, "{letter}\u{5b8}", "{apart}\u{951}"]
+
+    // Marks that share a key are a list of marks.
+    can_share = unicode.is_letter(letter.char_list()[0])
+    not [letter, apart].all(key => {
+      types("{key} {parts.join(" ")}", 0, forms, parts)
+        and (not can_share or types("1 2{key}3", 1, forms + ["2", "3"], ["1"]))
+    })
+  })
+
+  expect failing.map(letter => Int(letter.char_list()[0]).hex(4)) == []
+}
+
+test "a capital whose small letter is one character takes one press too" {
+  (small, capital) = each(("ǰ", "J\u{30c}"), ("ẖ", "H\u{331}"), ("\u{390}", "\u{3aa}\u{301}"))
+  expect types(each(small, capital), 0, [small, capital], [])
+}
+
+test "a key that lists marks types each of them, even if two could be one character" {
+  (letter, marks) = each(("x", "\u{308}\u{301}\u{300}"), ("ཀ", "\u{f72}\u{f7a}\u{f71}"))
+  words = marks.char_list().map(mark => "{letter}{mark}")
+  decoder = Decoder(Layout.of_rows(["{letter} {marks}"], 20.0, 30.0), even(words.join(" ")))
+  expect pressed(decoder, [0, 1]).map(it => it.word) == words.sorted()
+}
+
+test "a letter with no key of its own is typed by its parts, in Unicode's order" {
+  decoder =
+    Decoder(Layout.of_rows(["ש \u{5b8} \u{5c1} \u{fb2b}"], 20.0, 30.0), even("\u{fb2a}\u{5b8}"))
+  expect pressed(decoder, [0, 1, 2]) == only("\u{fb2a}\u{5b8}")
+}
+
+test "a key that's shared by such letters reads as the first, however it's written" {
+  failing = composites().filter(letter => {
+    [letter, unicode.nfd(letter)].any(key => {
+      var decoder = Decoder(Layout.of_rows([key + key], 20.0, 30.0), [])
+      decoder.press(0)
+      decoder.literal() != key
+    })
+  })
+
+  expect failing.map(letter => Int(letter.char_list()[0]).hex(4)) == []
 }
