@@ -54,11 +54,12 @@ tapped with a missed, extra or swapped input, and none for clean typing.
 - A margin takes words from the list of as many as I asked for, and no later word fills the gap. So
   asking for more can lengthen a list that wasn't full, by a word that rule 13 keeps.
 - A margin that's halfway between two thousandths is rounded up.
-- A letter is one Unicode character once accents are composed, so a key marked "ch" types c or h.
+- A key marked "ch" types c or h. A key that lists marks types each of them, except that two which NFC
+  composes are one, and so are two that Unicode has as one character if they're alone on the key.
 - A shared key reads literally as its first letter, and a swipe as the keys that it crosses.
 - The literal reading follows the keys as drawn, whatever has been learned.
 - A key's literal reading keeps its case, and any marks on its first letter that don't compose. A key
-  that only has marks, such as vowel signs, reads as the first of them.
+  that only has marks, such as vowel signs, reads as the first of them, composed or not.
 - A confirmed word counts as the literal reading if they only differ in how accents are composed, or
   in the ways of rules 11 and 12. For that, a Turkish i and ı are alike when they have an accent.
 - Confirming an unknown word doesn't add it to the vocabulary.

@@ -50,6 +50,8 @@ your list has it, and the literal reading as your keys are marked.
 - On a layout that has both i and ı, or both İ and I, the capital of i is İ and the capital of ı is I,
   on the keys and in every word. So "India" begins with ı there. An î with no key is typed as the
   dotted letter.
+- A letter is anything that Unicode has as one character, such as é or the Hindi ड़, whether a key or
+  a word writes it that way or as a letter and marks. Its key types neither the bare letter nor a mark.
 - Words that differ in their bytes are different words, even if they look alike. Put your list's
   accents into one form, for example with `unicode.nfc`, or "café" may be offered in both.
 - A symbol with no key is left out, so `c` types "c++". A letter or a decimal digit has to be typed.
@@ -210,6 +212,8 @@ These would panic. No input is known to fail the first two.
 - Which keys type apostrophes and Turkish letters is tested on generated words. That a keyboard offers
   and learns the same with any of the three apostrophes, in either Turkish case, and with its letters
   composed or taken apart, is tested on generated input.
+- That a letter takes one press on its own key, however it's written, is tested on every character
+  that Unicode takes apart.
 - Other spelling, which vocabularies are accepted, where a key's edges are, a swipe's samples and that
   learning follows a habit are tested by examples.
 - Scripts add the package to a new program, upgrade one from the first version, run the example above

@@ -2,7 +2,8 @@
 
 import text_search
 import unicode
-import ./layout { Layout, is_mark }
+import ./composition { Split, is_mark }
+import ./layout { Layout }
 import ./pairing { Pairing }
 
 // A letter's position in its alphabet. Upper and lower case are the same letter.
@@ -12,6 +13,7 @@ pub type Letter = u32
 pub type Alphabet {
   pub readonly pairing: Pairing,
   letters: Map<Char, Letter>,
+  splits: List<Split>,  // The letters that NFC takes apart.
   pub readonly keys: List<List<Int>>,
 }
   claim every _, letter in @letters { letter < @keys.size }
@@ -23,8 +25,7 @@ pub fn Alphabet.new(layout: Layout) -> Alphabet {
   pairing = Pairing(layout)
   var letters = Map<Char, Letter>(), keys = List<List<Int>>()
   for number, key in layout.keys {
-    label = normalized(key.letters, pairing)
-    for char in label.chars {
+    for char in composition.letters_in(normalized(key.letters, pairing)) {
       next = u32.of(keys.size) else panic("Unicode has under 2^32 characters")
       letter = letters.get_or_insert(char, next)
       if letter == keys.size { keys.push([]) }
@@ -32,7 +33,8 @@ pub fn Alphabet.new(layout: Layout) -> Alphabet {
     }
   }
 
-  Alphabet { pairing, letters, keys }
+  splits = composition.splits.filter(split => letters.has(split.whole))
+  Alphabet { pairing, letters, splits, keys }
 }
 
 // Returns the letters that a person types for a word, or none if it can't be typed. Whatever has no
@@ -73,7 +75,7 @@ fn Alphabet.parts_of(self, word: Str) -> List<Char> {
     }
   }
 
-  parts
+  composition.joined(parts, @splits)
 }
 
 // Returns what's typed in place of a character that has no key, and that Unicode doesn't take
@@ -94,9 +96,10 @@ fn Alphabet.substitute(self, char: Char) -> List<Letter>? {
   spelling
 }
 
-// Accents are composed first, or the I in a decomposed İ or Î would be paired with a Turkish ı.
+// Accents are composed first, or the I in a decomposed İ or Î would be paired with a Turkish ı, and
+// again last, since a few letters, such as ǰ, are only one character in lower case.
 fn normalized(text: Str, pairing: Pairing) -> Text {
-  unicode.fold_simple(pairing.unified(unicode.nfc(text)))
+  unicode.nfc(unicode.fold_simple(pairing.unified(unicode.nfc(text))))
 }
 
 // Whether every key that it names is in a layout of this size.

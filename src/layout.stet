@@ -1,6 +1,7 @@
 // Where a keyboard's keys are, and what's written on them.
 
 import unicode
+import ./composition { is_mark, letters_in }
 
 // A position, in whatever unit the caller likes, such as pixels or millimeters.
 pub data Point { x: F64, y: F64 }
@@ -28,25 +29,29 @@ pub data Key { letters: Text, center: Point, width: F64, height: F64 }
 pub fn Key.first_letter(self) -> Text {
   claim result == @reading()
 
-  if @has_loose_parts() { @letters.first_chars(1) } else { unicode.first_graphemes(@letters, 1) }
+  if @loose_part() is some(part) { part } else { unicode.first_graphemes(@letters, 1) }
 }
 
 // The first character that a person sees on the key, byte for byte.
 pub spec fn Key.reading(self) -> [u8] {
-  if @has_loose_parts() { return @letters.first_chars(1).bytes }
+  if @loose_part() is some(part) { return part.bytes }
   @letters.bytes[..unicode.first_grapheme_size(@letters)]
 }
 
-// Whether the key lists marks or Korean letters, which Unicode would run into a single grapheme.
-fn Key.has_loose_parts(self) -> Bool {
-  [first, second] = @letters.first_chars(2).char_list() else return false
-  is_korean = unicode.script(first) is :hangul and unicode.is_letter(second)
-  (is_mark(first) or is_korean) and unicode.compose_chars(first, second) is none
-}
+// Returns the first letter of a key that lists marks, or Korean or Kirat Rai letters, which Unicode
+// would run into a single grapheme. That letter may itself be written as up to three characters.
+fn Key.loose_part(self) -> Str? {
+  chars = @letters.char_list()
+  first = try chars.first()
+  if not (is_mark(first) or unicode.script(first) is :hangul | :kirat_rai) { return none }
 
-// Whether a character is written on or beside the one before it, as an accent or a vowel sign is.
-pub fn is_mark(char: Char) -> Bool {
-  unicode.category(char) is :nonspacing_mark | :spacing_mark | :enclosing_mark
+  var size = 1
+  for longer in 2..=3 {
+    if letters_in(@letters.first_chars(longer)).size == 1 { size = longer }
+  }
+
+  next = try chars.get(size)
+  if is_mark(first) or unicode.is_letter(next) { @letters.first_chars(size) } else { none }
 }
 
 // The edges count as part of the key.

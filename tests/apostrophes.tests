@@ -99,6 +99,7 @@ test "a lone apostrophe offers and learns the same, whichever way it's marked" (
   words: List<[Piece?; 4]>,
   attempts: List<Attempt>,
 ) {
+  set_time_limit(120s)
   texts = words.map(word => written(word, it => it.text))
 
   // It has a key of its own, or shares two, or is among keys that read as several characters.

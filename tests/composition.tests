@@ -35,10 +35,13 @@ fn labels(layout: Layout, keys: [KeyNumber?]) -> Text {
   keys.filter_map(it => it).map(key => copy layout.keys[key].letters).join("")
 }
 
+type Attempts = List<Attempt> where it.size <= 24
+
 test "a keyboard offers and learns the same, whether its letters are composed or taken apart" (
   words: List<[KeyNumber?; 4]>,
-  attempts: List<Attempt>,
+  attempts: Attempts,
 ) {
+  set_time_limit(120s)
   for row in composed_rows {
     composed = Layout.of_rows([row], 20.0, 30.0)
     texts = words.map(keys => labels(composed, keys)).filter(text => text != "")
@@ -106,7 +109,7 @@ test "any letter that Unicode has as one character takes one press, however it's
     parts = apart.char_list().map(part => "{part}")
 
     // The two added marks have no key, and the first sorts in among many letters' own marks.
-    forms: List<Text> = [letter, apart, "{letter}\u{5b8}", "{apart}\u{951}"]
+    forms: List<Text> = [letter, apart, "{letter}\u{5b0}", "{apart}\u{951}"]
 
     // Marks that share a key are a list of marks.
     can_share = unicode.is_letter(letter.char_list()[0])

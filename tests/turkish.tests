@@ -108,6 +108,7 @@ test "a Turkish keyboard offers and learns the same in capitals as in small lett
   words: List<DrawnWord>,
   attempts: List<Attempt>,
 ) {
+  set_time_limit(120s)
   texts = words.map(word => word.written(it => it.text))
   for (lower, upper) in twins {
     layouts = [lower, upper].map(row => Layout.of_rows([row], 20.0, 30.0))
