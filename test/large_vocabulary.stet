@@ -72,6 +72,25 @@ fn leave_out_hopeless_words(words: [Word]) {
   demand("a correction pushes out none of them", all.size == tied.size + 1 and all[0].word == "q")
 }
 
+fn swipe_below_small_keys(words: [Word]) {
+  layout = trials.qwerty(20.0, 30.0)
+  rare = trials.symbols.char_list().map(symbol => Word { text: "a{symbol}", weight: 0.000001 })
+  crowded = Decoder(trials.with_symbols(layout, 7.0, 10.0), words + rare)
+  firsts = [Decoder(layout, words), crowded].map(fresh => {
+    var steady = Typist { rng: random.new(3), spread: 0.35 }
+    tally = trials.run(copy fresh, trials.common(words), learns: false, (edit decoder, text) => {
+      decoder.swipe(steady.swipe(layout, text))
+    })
+
+    tally.first
+  })
+
+  demand(
+    "small keys that only rare words use don't change swipes: {firsts}",
+    (firsts[0] - firsts[1]).abs() <= 3,
+  )
+}
+
 fn main() {
   words = trials.invented_words(200_000)
   layout = trials.qwerty()
@@ -131,4 +150,5 @@ fn main() {
 
   correct_slips(words)
   leave_out_hopeless_words(words)
+  swipe_below_small_keys(words)
 }
