@@ -1,6 +1,6 @@
 // Keys for digits and punctuation mustn't change a swipe that doesn't need them.
 
-import nearkeys { Decoder, Layout }
+import nearkeys { Decoder, Key, Layout, Offset, Options, Point }
 import /bench/trials { qwerty, with_symbols }
 import ./fixtures { centers, even }
 
@@ -16,3 +16,54 @@ test "a row of small or large symbol keys leaves a swipe's scores alone" {
   expect offers[1] == offers[0]
   expect offers[1][1].word == "car" and offers[1][1].score == -3.759
 }
+
+type Place = Int where -10 <= it <= 70
+type Side = Int where 1 <= it <= 80
+type Shift = Int where -7 <= it <= 7
+type Label = Int where 0 <= it <= 7
+
+data Spot { x: Place, y: Place }
+data Shape { center: Spot, width: Side, height: Side }
+
+fn Spot.point(self) -> Point { Point { x: F64(@x), y: F64(@y) } }
+
+fn Shape.key(self, letters: Str) -> Key {
+  Key { letters, center: @center.point(), width: F64(@width), height: F64(@height) }
+}
+
+// Unicode counts ʼ as a letter, and the last two have marks.
+const unused: List<Str> = ["1", "٣", ".,?", "$", "'", "ʼ", "1\u{fe0f}\u{20e3}", "=\u{338}"]
+
+type Extras = List<(Label, Shape)> where it.size <= 12
+type Path = List<Spot> where it.size <= 12
+
+test "unused keys never change what a swipe offers, wherever they are and whatever their size" (
+  shapes: [Shape; 4],
+  offsets: [(Shift, Shift); 4],
+  before: Extras,
+  after: Extras,
+  start: Spot,
+  path: Path,
+) {
+  labels: List<Str> = ["a", "2bc", "d", "\u{301}"]
+  letters = List.filled_by(4, at => shapes[at].key(labels[at]))
+  learned = List.filled_by(4, at => {
+    Offset { x: F64(offsets[at].0) / 20.0, y: F64(offsets[at].1) / 20.0 }
+  })
+
+  words = even("a ab ad bad cab dab dada cád abba")
+  options = Options { beam_width: each(2, 256) }
+  var plain = Decoder(Layout(letters), words, options)
+  plain.restore_offsets(learned)
+
+  (first, last) = (keys_of(before), keys_of(after))
+  var crowded = Decoder(Layout(first + letters + last), words, options)
+  crowded.restore_offsets(first.map(_ => Offset {}) + learned + last.map(_ => Offset {}))
+
+  points = ([start] + path).map(spot => spot.point())
+  plain.swipe(points)
+  crowded.swipe(points)
+  expect crowded.suggestions(9) == plain.suggestions(9)
+}
+
+fn keys_of(extras: Extras) -> List<Key> { extras.map(((label, shape)) => shape.key(unused[label])) }
