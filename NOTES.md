@@ -37,6 +37,8 @@ tapped with a missed, extra or swapped input, and none for clean typing.
 16. The best suggestion is never left out, however low it scores.
 17. A keyboard offers and learns the same whether its letters are written composed or taken apart, on
     its keys or in the word that I confirm.
+18. With the same offsets, digit and punctuation keys that no word uses never change what a swipe
+    offers on a keyboard of letters.
 
 ## Other rules
 - With `max_slips` at 0, each tap or press is exactly one letter. At 1 or 2, that many missed, extra,
@@ -73,6 +75,8 @@ tapped with a missed, extra or swapped input, and none for clean typing.
   only stands for its own key's letters, or else it's a slip.
 - A tap that's on no key reads literally as the key with the nearest edge. Where keys overlap, the
   nearest center wins. Ties go to the earlier key.
+- A swipe's distances are measured in the median width and height of the keys that have a letter or a
+  vowel sign, or of all the keys if none has. ʼ counts as punctuation.
 - A swipe is read every quarter of a key, so its literal reading may miss a clipped corner or a very
   narrow key. One that's over 100 keys long, counting any trembling, is read more coarsely. Its speed
   and pauses aren't used.

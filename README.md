@@ -72,7 +72,8 @@ your list has it, and the literal reading as your keys are marked.
 | `learned_keys()` | Returns the keys with their learned centers. |
 
 A score adds up logarithms for the word's weight, for each letter's distance from its key and, in a
-swipe, for straying from the line between one key and the next. src/costs.stet has the numbers.
+swipe, for straying from the line between one key and the next. src/costs.stet has the numbers. Keys for
+digits and punctuation that no word uses make no difference to a swipe's words or scores.
 
 ## Correcting slips
 By default each tap or press is exactly one letter. `Options { max_slips: 1 }`, or 2, also offers words
@@ -204,6 +205,7 @@ These would panic. No input is known to fail the first two.
   reading nor learning is tested on generated taps, presses and swipes.
 - That a word with a swipe is offered and learned from as with `max_slips` at 0 is tested on generated
   input.
+- That unused digit and punctuation keys don't change a swipe is tested on generated layouts and paths.
 - That the tree files each word under its spelling is tested on generated vocabularies.
 - Which prefixes a full beam keeps is tested by examples, against a beam with no bound, and by
   accuracy on 200,000 words, with swipes at several speeds and with slips.

@@ -4,7 +4,7 @@ import unicode
 import ./layout { Layout }
 
 // Ukrainian keyboards have this apostrophe, which Unicode counts as a letter.
-const modifier_apostrophe = '\u{2bc}'
+pub const modifier_apostrophe = '\u{2bc}'
 
 // `apostrophes` has the other marks that are the same letter as a straight apostrophe.
 pub type Pairing { apostrophes: List<Char>, is_turkish: Bool }

@@ -1,6 +1,9 @@
 // A swipe's path, redrawn in short steps so that it doesn't depend on the device's sampling rate.
 
-import ./layout { Layout, Point }
+import unicode
+import ./composition { is_mark }
+import ./layout { Key, Layout, Point }
+import ./pairing { modifier_apostrophe }
 
 // The longest step, in keys.
 const step_length = 0.25
@@ -11,15 +14,30 @@ const most_steps = 400.0
 // Rounding each part of a path up to whole steps can double their number, but no more.
 pub const most_samples = 1000
 
-// The size of a layout's typical key. Distances along a swipe are measured in these.
+// The size of a layout's typical letter key. Distances along a swipe are measured in these.
 pub data Scale { width: F64, height: F64 }
 
 pub fn Scale.new(layout: Layout) -> Scale {
-  middle = layout.keys.size / 2
+  keys = letter_keys(layout)
+  middle = keys.size / 2
   Scale {
-    width: layout.keys.map(key => key.width).sorted_by(it => it)[middle],
-    height: layout.keys.map(key => key.height).sorted_by(it => it)[middle],
+    width: keys.map(key => key.width).sorted_by(it => it)[middle],
+    height: keys.map(key => key.height).sorted_by(it => it)[middle],
   }
+}
+
+// Leaves out the keys for digits, punctuation and symbols, unless the layout has no others.
+fn letter_keys(layout: Layout) -> List<Key> {
+  claim result.size > 0
+
+  keys = layout.keys.filter(key => has_letter(key.letters.char_list()))
+  if keys.is_empty() { layout.keys } else { keys }
+}
+
+// A vowel sign or an accent counts, unless it's only written on a symbol, as in ❤️.
+fn has_letter(label: [Char]) -> Bool {
+  label.any(char => unicode.is_letter(char) and char != modifier_apostrophe)
+    or (label.first() is some(first) and is_mark(first))
 }
 
 pub fn Scale.in_keys(self, point: Point) -> Point {

@@ -41,3 +41,10 @@ test "one large or small key doesn't change the scale" {
   keys[1].height = each(3.0, 50.0, 0.1)
   expect Scale(Layout(keys)) == Scale { width: 2.0, height: 3.0 }
 }
+
+test "the scale is that of the letters and vowel signs, or of all the keys if there are none" {
+  (label, width) = each(("a", 2.0), ("2abc", 2.0), ("\u{93e}", 2.0), ("0", 9.0))
+  var keys = copy Layout.of_rows(["{label} 1 ,"], 9.0, 3.0).keys
+  keys[0].width = 2.0
+  expect Scale(Layout(keys)) == Scale { width, height: 3.0 }
+}

@@ -1,6 +1,6 @@
 // Which keys type a straight, a curly and a Ukrainian apostrophe.
 
-import nearkeys { Decoder, Layout, Suggestion }
+import nearkeys { Decoder, Layout, Point, Suggestion }
 import ./fixtures { even, offered, press_out, tap_out, weighted }
 import ./markings { Attempt, expect_alike, expect_typed_by }
 
@@ -109,6 +109,18 @@ test "a lone apostrophe offers and learns the same, whichever way it's marked" (
       expect_alike(layouts[0], layouts[1], texts, attempts)
     }
   }
+}
+
+test "a large apostrophe key gives a swipe the same scores, whichever way it's marked" {
+  offers = ["'", each("’", "ʼ")].map(mark => {
+    var keys = copy Layout.of_rows(["a {mark}"], 20.0, 30.0).keys
+    keys[1].height = 90.0
+    var decoder = Decoder(Layout(keys), even("a a' 'a"))
+    decoder.swipe([keys[0].center, Point { x: 30.0, y: 50.0 }])
+    decoder.suggestions(9)
+  })
+
+  expect offers[0] == offers[1]
 }
 
 test "what I tapped teaches a key at a time, whichever apostrophe I confirm it with" {
