@@ -4,7 +4,7 @@
 import nearkeys { Decoder, Options, Point, Word }
 import random
 import /bench/trials
-import /bench/typist { Slip, Typist, slowed }
+import /bench/typist { Slip, Typist, circle, sideways, slowed, trembled }
 
 data Unmet { expectation: Text }
 
@@ -91,6 +91,33 @@ fn swipe_below_small_keys(words: [Word]) {
   )
 }
 
+fn swipe_with_trembling(words: [Word]) {
+  layout = trials.qwerty(20.0, 30.0)
+  fresh = Decoder(layout, words)
+  var perfect = Typist { rng: random.new(3), spread: 0.0 }
+
+  var decoder = copy fresh
+  decoder.swipe(trembled(perfect.taps(layout, "evaw"), 0, sideways(6.0), 12))
+  best = decoder.suggestions(1)[0].word
+  demand("trembling on e leaves evaw, and not {best}", best == "evaw")
+
+  tremors: List<(Int?, List<Point>, Int, Int)> = [
+    (none, [], 0, 299),
+    (0, sideways(6.0), 12, 290),
+    (0, sideways(6.0), 30, 290),
+    (1, sideways(6.0), 12, 290),
+    (none, sideways(6.0), 6, 290),
+    (0, circle(6.0), 12, 290),
+  ]
+  for (only_at, moves, times, goal) in tremors {
+    tally = trials.run(copy fresh, trials.common(words), learns: false, (edit typing, text) => {
+      typing.swipe(trembled(perfect.taps(layout, text), only_at, moves, times))
+    })
+
+    demand("{goal} come first with {times} times {moves}: {tally}", tally.first >= goal)
+  }
+}
+
 fn main() {
   words = trials.invented_words(200_000)
   layout = trials.qwerty()
@@ -151,4 +178,5 @@ fn main() {
   correct_slips(words)
   leave_out_hopeless_words(words)
   swipe_below_small_keys(words)
+  swipe_with_trembling(words)
 }
