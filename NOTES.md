@@ -39,6 +39,8 @@ tapped with a missed, extra or swapped input, and none for clean typing.
     its keys or in the word that I confirm.
 18. With the same offsets, digit and punctuation keys that no word uses never change what a swipe
     offers on a keyboard of letters.
+19. Trembling inside a key, anywhere in a swipe, leaves me the word that I swiped, at the default beam.
+    In a key that rule 18 covers, that only goes for trembling of up to 0.7 of a letter key.
 
 ## Other rules
 - With `max_slips` at 0, each tap or press is exactly one letter. At 1 or 2, that many missed, extra,
@@ -78,8 +80,9 @@ tapped with a missed, extra or swapped input, and none for clean typing.
 - A swipe's distances are measured in the median width and height of the keys that have a letter or a
   vowel sign, or of all the keys if none has. ʼ counts as punctuation.
 - A swipe is read every quarter of a key, so its literal reading may miss a clipped corner or a very
-  narrow key. One that's over 100 keys long, counting any trembling, is read more coarsely. Its speed
-  and pauses aren't used.
+  narrow key. One that's over 100 keys long is read more coarsely. Its speed and pauses aren't used.
+- Trembling is only taken out for scoring. It's in the literal reading, and counts toward that
+  reading's 100 keys. A swipe still teaches where the finger first came down.
 - After a tap, the beam always keeps the prefix that fits best with each number of slips, however rare
   its words are. After a swipe, it first keeps the best whole word that was followed to its end.
 - A center moves by at most 0.35 of its key's width and height. Other keys follow by a quarter, or by

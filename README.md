@@ -75,6 +75,20 @@ A score adds up logarithms for the word's weight, for each letter's distance fro
 swipe, for straying from the line between one key and the next. src/costs.stet has the numbers. Keys for
 digits and punctuation that no word uses make no difference to a swipe's words or scores.
 
+## Trembling in a swipe
+A finger may tremble anywhere in a swipe, in any direction and for as long as it likes, provided that
+each spell **stays inside one key, or is at most 0.7 of a key wide and high** if it crosses an edge.
+Where the path turns through more than 500 degrees in such a place, it's scored as if the finger had
+held still at the average of those points. Less turning than that, such as one shake, is scored as drawn.
+
+Of the 300 commonest words of four letters or more in the list below, a steady swipe through the keys'
+centers puts 299 first. So does one that shakes from edge to edge on every key, or circles a thousand
+times on each. With an aim that's off by 0.35 of a key, it's 292 when steady, and 291 when shaking by
+0.3 of a key to each side on every key.
+
+Wider trembling across an edge can't be told from swiping between those keys, and usually loses the word.
+A digit or punctuation key that no word uses is treated as a gap, so only the 0.7 applies there.
+
 ## Correcting slips
 By default each tap or press is exactly one letter. `Options { max_slips: 1 }`, or 2, also offers words
 with up to that many slips, anywhere in them.
@@ -205,6 +219,7 @@ These would panic. No input is known to fail the first two.
   reading nor learning is tested on generated taps, presses and swipes.
 - That a word with a swipe is offered and learned from as with `max_slips` at 0 is tested on generated
   input.
+- That trembling inside a key leaves the word is tested on generated tremors, and on 200,000 words.
 - That unused digit and punctuation keys don't change a swipe is tested on generated layouts and paths.
 - That the tree files each word under its spelling is tested on generated vocabularies.
 - Which prefixes a full beam keeps is tested by examples, against a beam with no bound, and by

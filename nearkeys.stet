@@ -17,6 +17,7 @@ import ./src/ranking { Match }
 import ./src/slips { Stage }
 import ./src/stroke { Scale }
 import ./src/swipe { Swipe }
+import ./src/tremor
 import ./src/vocabulary as vocabularies { Vocabulary, is_listed }
 
 pub type Point = layouts.Point
@@ -91,6 +92,7 @@ pub type Decoder {
   pub readonly offsets: List<Offset>,  // What's been learned about each key.
   options: Options,
   alphabet: Alphabet,
+  resting_keys: List<Key>,
   vocabulary: Frozen<Vocabulary>,
   tree: Frozen<PrefixTree>,
   start: Stage,
@@ -129,6 +131,7 @@ pub fn Decoder.new(take layout: Layout, words: [Word], options: Options = Option
   alphabet = Alphabet(layout)
   vocabulary = Vocabulary(words)
   tree = PrefixTree(vocabulary, alphabet)
+  resting_keys = tremor.resting_keys(layout, alphabet, tree)
   offsets = List.filled(layout.keys.size, Offset {})
   start = slips.start(tree, alphabet.keys.size, options.max_slips, options.beam_width)
   Decoder {
@@ -136,6 +139,7 @@ pub fn Decoder.new(take layout: Layout, words: [Word], options: Options = Option
     offsets,
     options,
     alphabet,
+    resting_keys,
     vocabulary: Frozen.of(vocabulary),
     tree: Frozen.of(tree),
     start,
@@ -179,7 +183,7 @@ pub fn Decoder.press(edit self, key: Int) fails InputError {
 }
 
 // Adds one or more letters, whose keys the path passes in order. `path` runs from where the finger
-// came down to where it was lifted, at any sampling rate.
+// came down to where it was lifted, at any sampling rate. Trembling in one place is ignored.
 pub fn Decoder.swipe(edit self, path: [Point]) fails InputError {
   claim never panics except [stroke.too_many_samples]
   claim succeeds
@@ -199,13 +203,16 @@ pub fn Decoder.swipe(edit self, path: [Point]) fails InputError {
   if not path.all(point => point.is_finite()) { fail :not_finite }
   scale = Scale(@layout)
   samples = stroke.resample(path, scale) else fail :swipe_too_long
-
-  // Only the beam with no slips goes on, so nothing is corrected for the rest of the word either.
-  var scorer = Swipe(samples, @learned_keys(), scale)
-  beam =
-    scorer.advance(@stage_after(@steps.size).beams[0], @tree.value, @alphabet, @options.beam_width)
   var literal_keys = samples.map(sample => @layout.key_at(sample))
   literal_keys.dedup()
+
+  // Steadying can only make a path overflow by rounding, at the very ends of the floats.
+  steady = stroke.resample(tremor.steadied(path, @resting_keys, scale), scale) else take samples
+
+  // Only the beam with no slips goes on, so nothing is corrected for the rest of the word either.
+  var scorer = Swipe(steady, @learned_keys(), scale)
+  beam =
+    scorer.advance(@stage_after(@steps.size).beams[0], @tree.value, @alphabet, @options.beam_width)
   @steps.push(Step { input: :swipe(path), literal_keys, stage: Stage { beams: [beam] } })
 }
 
@@ -509,6 +516,7 @@ pub spec fn Decoder.adds_corrections_to(self, plain: Decoder) -> Bool {
     and identical(@layout, plain.layout)
     and identical(@offsets, plain.offsets)
     and identical(@alphabet, plain.alphabet)
+    and identical(@resting_keys, plain.resting_keys)
     and identical(@vocabulary, plain.vocabulary)
     and identical(@tree, plain.tree)
     and @start.beams[0] == plain.start.beams[0]

@@ -191,6 +191,13 @@ pub fn PrefixTree.root(self) -> NodeId? {
   if @nodes.is_empty() { none } else { NodeId.at(@nodes, 0) }
 }
 
+// The letters that any word has.
+pub fn PrefixTree.letters(self) -> Set<Letter> {
+  var letters = Set<Letter>()
+  for at in 1..@nodes.size { letters.add(@nodes[at].letter) }
+  letters
+}
+
 // Several words may have one spelling, as "its" and "it's" usually do.
 pub fn PrefixTree.words_at(self, node: NodeId) -> [Rank] {
   proved require Int(node) < @nodes.size

@@ -6,7 +6,7 @@ import ./layout { Key, Layout, Point }
 import ./pairing { modifier_apostrophe }
 
 // The longest step, in keys.
-const step_length = 0.25
+pub const step_length = 0.25
 
 // A swipe that would take more steps, and so crosses over 100 keys, gets longer ones instead.
 const most_steps = 400.0
@@ -30,12 +30,13 @@ pub fn Scale.new(layout: Layout) -> Scale {
 fn letter_keys(layout: Layout) -> List<Key> {
   claim result.size > 0
 
-  keys = layout.keys.filter(key => has_letter(key.letters.char_list()))
+  keys = layout.keys.filter(key => has_letter(key))
   if keys.is_empty() { layout.keys } else { keys }
 }
 
 // A vowel sign or an accent counts, unless it's only written on a symbol, as in ❤️.
-fn has_letter(label: [Char]) -> Bool {
+pub fn has_letter(key: Key) -> Bool {
+  label = key.letters.char_list()
   label.any(char => unicode.is_letter(char) and char != modifier_apostrophe)
     or (label.first() is some(first) and is_mark(first))
 }
@@ -44,7 +45,7 @@ pub fn Scale.in_keys(self, point: Point) -> Point {
   Point { x: point.x / @width, y: point.y / @height }
 }
 
-fn Scale.distance(self, a: Point, b: Point) -> F64 { @in_keys(a).distance_to(@in_keys(b)) }
+pub fn Scale.distance(self, a: Point, b: Point) -> F64 { @in_keys(a).distance_to(@in_keys(b)) }
 
 // Returns points along the same path, with the same ends, or none if its length overflows.
 pub fn resample(path: [Point], scale: Scale) -> List<Point>? {

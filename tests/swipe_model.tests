@@ -1,6 +1,7 @@
 // Compares swipes with a model that tries every way to match every word's letters with the path.
 
 import nearkeys { Decoder, Layout, Point, Word }
+import /bench/typist { slowed }
 
 // Keys of 1 by 1, in two rows. a and b share a key, and b is on two.
 const keys: List<(Text, Point)> = [
@@ -10,7 +11,7 @@ const keys: List<(Text, Point)> = [
   ("b", Point { x: 1.5, y: 1.5 }),
 ]
 
-// Each move is a quarter of a key, so the decoder's samples are the path's own points.
+// Each move is a quarter of a key, so a steady path's samples are its own points.
 table Move | x: F64 | y: F64 {
   left     | -1.0   | 0.0
   right    | 1.0    | 0.0
@@ -37,7 +38,8 @@ fn travel(path: [Point], a: Point, b: Point) -> F64 {
       progress = ((point.x - last.x) * x + (point.y - last.y) * y) / x.hypot(y)
     }
 
-    total += 0.25 * squared_distance(point, nearest) / 0.98 + 3.0 * (0.25 - progress)
+    length = squared_distance(last, point).sqrt()
+    total += length * squared_distance(point, nearest) / 0.98 + 3.0 * (length - progress)
   }
 
   total
@@ -91,6 +93,54 @@ fn walk(x: Quarters, y: Quarters, moves: [Move?]) -> List<Point> {
   path
 }
 
+// Whether some points are all inside one key, or all within 0.7 of each other both across and down.
+fn is_one_place(points: [Point]) -> Bool {
+  keys.any(key => points.all(it => are_within(0.5, it, key.1)))
+    or points.all(a => points.all(b => are_within(0.7, a, b)))
+}
+
+fn are_within(gap: F64, a: Point, b: Point) -> Bool {
+  (a.x - b.x).abs() <= gap and (a.y - b.y).abs() <= gap
+}
+
+fn degrees_turned(path: [Point], at: Int) -> Int {
+  if at == 0 or at == path.size - 1 { return 0 }
+  (before, after) = (path[at - 1], path[at + 1])
+  if before == after { 180 } else if before.x == after.x or before.y == after.y { 0 } else { 90 }
+}
+
+// Replaces each stretch of a walk that turns through over 500 degrees in one place by its mean.
+fn without_trembling(path: [Point]) -> List<Point> {
+  var steady = List<Point>(), start = 0
+  while start < path.size {
+    var end = path.size
+    while not is_one_place(path[start..end]) { end -= 1 }
+    var turned = 0
+    for at in start..end { turned += degrees_turned(path, at) }
+    stretch = if turned > 500 { path[start..end] } else { path[start..start + 1] }
+    count = F64(stretch.size)
+    steady.push(Point { x: stretch.sum(it => it.x / count), y: stretch.sum(it => it.y / count) })
+    start += stretch.size
+  }
+
+  steady
+}
+
+// The points that a walk is scored at: a quarter of a key apart at most, with no trembling.
+fn samples_of(path: [Point]) -> List<Point> {
+  steady = without_trembling(path)
+  var samples: List<Point> = [steady[0]]
+  for at, point in steady {
+    last = samples[samples.size - 1]
+    gap = last.distance_to(point)
+    if gap >= 0.25 or (gap > 0.0 and at == steady.size - 1) {
+      samples.extend(slowed([last, point], 0.25)[1..])
+    }
+  }
+
+  samples
+}
+
 test "a swipe's scores agree with the model" (x: Quarters, y: Quarters, moves: [Move?; 10]) {
   texts = "a b c ab ad bb ca cb cd dc abc aca bcb cad cdd dba".words().list()
   words = texts.map(text => Word { text, weight: F64(text.size) })
@@ -102,7 +152,7 @@ test "a swipe's scores agree with the model" (x: Quarters, y: Quarters, moves: [
   expect actual.map(it => it.word[..]).sorted() == texts.sorted()
   expect actual.is_sorted_by(it => -it.score)
   for found in actual {
-    expected = (F64(found.word.size) / 3.0).ln() - word_cost(found.word, path)
+    expected = (F64(found.word.size) / 3.0).ln() - word_cost(found.word, samples_of(path))
 
     // The decoder rounds each of at most 14 terms to a thousandth.
     expect (found.score - expected).abs() < 0.00701
@@ -126,7 +176,7 @@ fn mixed_cost(word: Str, gestures: [Gesture], unfinished: F64) -> F64 {
 
 fn gesture_cost(gesture: Gesture, letters: Str) -> F64 {
   match gesture {
-    :swipe(x, y, moves) => word_cost(letters, walk(x, y, moves))
+    :swipe(x, y, moves) => word_cost(letters, samples_of(walk(x, y, moves)))
     :tap(x, y) if letters.size == 1 => word_cost(letters, walk(x, y, []))
     :press(key) if letters.size == 1 and keys[key].0.contains(letters) => 0.0
     :tap(_, _) | :press(_) => F64.infinity()
