@@ -1,14 +1,5 @@
 # Notes
 
-## Open question
-Should a margin be allowed to break rule 13? A correction can raise the best score, and so put a word
-beyond the margin that's within it with `max_slips` at 0. With the words "house" and "horse" and a
-margin of 5, tapping h o s u e offers "horse" at -20 with no corrections, but corrects to "house" at
--7. The margin's ticket would then leave "horse" out, and rule 13 keeps it. The ticket doesn't name
-that rule, so the word stays for now, and a margin removes fewer words when the best is a correction.
-On the 200,000 words with a margin of 7, that's 0.1 to 0.25 more of the top three for a word that was
-tapped with a missed, extra or swapped input, and none for clean typing.
-
 ## Rules that must always hold
 1. I'm never offered a word that isn't in the vocabulary.
 2. I can always get exactly what I tapped, whatever the vocabulary holds and whatever has been learned.
@@ -54,7 +45,7 @@ tapped with a missed, extra or swapped input, and none for clean typing.
   entered, each slip takes two inputs, and a started word only counts if words are completed. A word
   with no reading at all teaches as it does with `max_slips` at 0.
 - With a `margin`, a word that scores more than that below the best suggestion is left out, unless the
-  same margin would let it be offered with `max_slips` at 0 (rule 13).
+  same margin would let it be offered with `max_slips` at 0. Rule 13 wins, however hopeless the word.
 - A margin takes words from the list of as many as I asked for, and no later word fills the gap. So
   asking for more can lengthen a list that wasn't full, by a word that rule 13 keeps.
 - A margin that's halfway between two thousandths is rounded up.
@@ -68,6 +59,7 @@ tapped with a missed, extra or swapped input, and none for clean typing.
   in the ways of rules 11 and 12. For that, a Turkish i and ı are alike when they have an accent.
 - Confirming an unknown word doesn't add it to the vocabulary.
 - A word's other marks like an apostrophe, such as ‘ and ʼ, are typed as ' is, unless they have a key.
+  The ´ in "don´t" isn't one of them. It's a symbol, and is left out if it has no key.
 - On a Turkish layout, any accented i or I with no key, such as Î or í, is typed as the dotted letter.
 - A word that's listed twice gets the sum of its weights. "US" and "us" are different words.
 - Equal scores go to the heavier word, and then to the text that sorts first by its bytes.

@@ -39,7 +39,11 @@ demo/main.stet also shows a swipe, a phone keypad and learning. Build it with
 | `Layout.of_rows(rows, key_width, key_height)` | Makes centered rows of equal keys, such as `["abc def", "ghi jkl"]`. |
 | `Decoder(layout, words, options)` | Takes words whose weights are above 0. It fails on one that the layout can't type. A copy shares the vocabulary, so it's cheap to have one for each person. |
 | `typable_words(layout, words)` | Leaves out the words that the layout can't type. |
-| `Options { beam_width, completes_words, max_slips, margin }` | How many prefixes are kept (256), whether started words are completed (true), how many slips are corrected in a word (0), and how far below the best a word may score (no limit). With only two or three keys, widen the beam, or rare words may be dropped. |
+| `Options { beam_width, completes_words, max_slips, margin }` | How many prefixes are kept (256), whether started words are completed (true), how many slips are corrected in a word (0), and how far below the best a word may score (no limit). |
+
+With only two or three keys, widen the beam, or rare words may be dropped. With a very large list, also
+widen it for four keys, for swipes on a single row, and for slips on a phone keypad. On 200,000 words,
+the default missed 18% of evenly drawn long words after one missed press on a keypad, and 2,000 missed none.
 
 Case is ignored. Accents and punctuation are only typed if the layout has keys for them, so the
 keyboard above offers "café" for `cafe` and "don't" for `dont`. A suggestion is always written as
@@ -52,6 +56,7 @@ your list has it, and the literal reading as your keys are marked.
   dotted letter.
 - A letter is anything that Unicode has as one character, such as é or the Hindi ड़, whether a key or
   a word writes it that way or as a letter and marks. Its key types neither the bare letter nor a mark.
+- A key types one letter at a time, so one press doesn't type all of لا, g̃ or ❤️.
 - Words that differ in their bytes are different words, even if they look alike. Put your list's
   accents into one form, for example with `unicode.nfc`, or "café" may be offered in both.
 - A symbol with no key is left out, so `c` types "c++". A letter or a decimal digit has to be typed.
@@ -119,6 +124,8 @@ and third suggestions for taps, and the right word is in the top three as often 
 
 - A margin is any finite number from 0 up, in the same unit as scores, and is rounded to the nearest
   thousandth. A word that's exactly at the margin stays, so 0 keeps the words that tie for best.
+- Since a margin is a float, `Options` can't be the key of a map or go in a set. It could before the
+  margin was added, so a program that did that needs another key when it upgrades.
 - It only takes words out of the list that you'd get without it, and never the first.
 - It applies to taps, presses, swipes, started words and corrections. It's judged afresh after each
   input, so a word can come back. The literal reading and learning don't depend on it.

@@ -38,6 +38,12 @@ test "with a key for each apostrophe, each types its own" {
   expect offered(decoder, 9).join(" ") == expected
 }
 
+test "an acute accent in place of an apostrophe is a symbol, and is left out" {
+  var decoder = Decoder(Layout.of_rows(["d o n t {each("'", "ʼ")}"], 20.0, 30.0), even("don´t"))
+  press_out(edit decoder, "dont")
+  expect decoder.suggestions(9) == [Suggestion { word: "don´t", score: 0.0, is_completion: false }]
+}
+
 const balls = "м'яч мʼяч м’яч"
 
 test "a lone Ukrainian apostrophe key types all three kinds, and isn't left out" {
