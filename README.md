@@ -86,12 +86,12 @@ each spell **stays inside one key, or is at most 0.7 of a key wide and high** if
 Where the path turns through more than 500 degrees in such a place, it's scored as if the finger had
 held still at the average of those points. Less turning than that, such as one shake, is scored as drawn.
 
-Of the 300 commonest words of four letters or more in the list below, a steady swipe through the keys'
+Of the benchmark's 300 commonest words of four letters or more, a steady swipe through the keys'
 centers puts 299 first. So does one that shakes from edge to edge on every key, or circles a thousand
 times on each. With an aim that's off by 0.35 of a key, it's 292 when steady, and 291 when shaking by
-0.3 of a key to each side on every key.
+0.3 of a key to each side on every key. These tremors are all simulated.
 
-Wider trembling across an edge can't be told from swiping between those keys, and usually loses the word.
+Wider trembling across an edge is taken for swiping between those keys, and usually loses the word.
 A digit or punctuation key that no word uses is treated as a gap, so only the 0.7 applies there.
 
 ## Correcting slips
@@ -200,7 +200,7 @@ Several of the rules below rest on three things that are only tested:
 | Correcting only adds. With the same input, offsets, beam width and margin, a word that's offered with `max_slips` at 0 is offered at 1 or 2 with at least that score, if you ask for enough. | With no margin, you've asked for enough if the list isn't full. With one, `count` has to be over the number of words that you gave. |
 | No suggestion's `slips` is over `max_slips`, or over one for every two inputs. It's 0 if the word has a swipe. | That each kind of slip is found and counted, and which of a word's equal readings is shown, are only tested. |
 | Every finite tap is accepted, and adds one key to `literal_keys()`. If it landed on any key as drawn, that's one that it landed on. A press adds its own key, and a swipe adds the drawn keys under its samples. | Where a swipe's samples fall, and which key is read in a gap or an overlap, are only tested. |
-| `literal()` is the first letter of each of those keys, exactly as it's written there. | Where that letter ends, on a key of vowel signs or Korean letters, is only tested. |
+| `literal()` is the first letter of each of those keys, exactly as it's written there. | Where that letter ends, on a key of vowel signs or of Korean or Kirat Rai letters, is only tested. |
 | Undoing a tap, a press or a swipe that was just made restores the whole decoder, and so its suggestions, exactly. The suggestions come back even if `restore_offsets` came in between. | |
 | A key's learned center is always inside that key. | |
 | A word that was only pressed moves no key. Only a tap or a swipe's start is learned from, and nothing after a swipe. A touch is ignored if it's more than one key away from the learned center of the key that was meant. | Which key was meant, how far the centers move, that unused keys don't drift, and that a word with a slip teaches nothing, are only tested. |
