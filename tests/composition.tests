@@ -80,6 +80,14 @@ test "the Bengali য় and the Punjabi ਸ਼ each take one press" {
   expect pressed(Decoder(other, even(punjabi)), [0, 1, 2, 3]) == only(punjabi)
 }
 
+test "a key for the Arabic لا types one of its two letters at a time" {
+  var decoder = Decoder(Layout.of_rows(["س لا م"], 20.0, 30.0), even("سلام"))
+  expect pressed(decoder, [0, 1, 1, 2]) == only("سلام")
+
+  for key in [0, 1, 2] { decoder.press(key) }
+  expect decoder.suggestions(9) == [] and decoder.literal() == "سلم"
+}
+
 // Every character that Unicode also writes as several.
 fn composites() -> List<Text> {
   chars = List.filled_by(0x11_0000, code => u32(code)).filter_map(code => Char.of(code))

@@ -39,3 +39,7 @@ pub fn press_out(edit decoder: Decoder, letters: Str) {
 pub fn offered(decoder: Decoder, count: Size) -> List<Text> {
   decoder.suggestions(count).map(suggestion => suggestion.word)
 }
+
+pub fn scores(decoder: Decoder) -> List<(Text, F64)> {
+  decoder.suggestions(10).map(it => (it.word, it.score))
+}

@@ -1,5 +1,5 @@
 import nearkeys { Decoder, Layout, Margin, Options, Suggestion, Word }
-import ./fixtures { centers, even, offered, press_out, tap_out, weighted }
+import ./fixtures { centers, even, offered, press_out, scores, tap_out, weighted }
 
 fn decoder_for(words: [Word], options: Options) -> Decoder {
   rows = ["q w e r t y u i o p", "a s d f g h j k l", "z x c v b n m"]
@@ -18,10 +18,6 @@ fn corrected(words: Str, letters: Str, margin: Margin) -> List<Suggestion> {
   decoder.suggestions(10)
 }
 
-fn scores(decoder: Decoder) -> List<(Text, F64)> {
-  decoder.suggestions(10).map(it => (it.word, it.score))
-}
-
 test "there's no margin unless one is asked for" {
   expect Options {}.margin is none
   expect scores(tapped("cat", none)) == [("cat", 0.0), ("car", -3.125), ("cap", -10.0)]
@@ -31,6 +27,18 @@ test "a word that's exactly at the margin stays, once that's rounded to a thousa
   expect scores(tapped("cat", 10.0)) == [("cat", 0.0), ("car", -3.125), ("cap", -10.0)]
   expect offered(tapped("cat", each(3.125, 3.1246, 3.1245, 9.9994)), 10) == ["cat", "car"]
   expect offered(tapped("cat", each(3.124, 3.1244)), 10) == ["cat"]
+}
+
+test "a halfway margin is rounded down if its float is just under the half" {
+  words = weighted([("a", 1.0), ("b", 0.606)])
+  lists = [0.5005, 0.5006].map(margin => {
+    var decoder = Decoder(Layout.of_rows(["ab"], 20.0, 30.0), words, Options { margin })
+    decoder.press(0)
+    scores(decoder)
+  })
+
+  expect lists[0] == [("a", 0.0)]
+  expect lists[1] == [("a", 0.0), ("b", -0.501)]
 }
 
 test "the margin is measured from the best word, and leaves the literal reading alone" {

@@ -1,8 +1,9 @@
 // A finger that trembles inside a key still swipes its word.
 
 import nearkeys { Decoder, Key, Layout, Options, Point }
+import /bench/trials
 import /bench/typist { circle, sideways, slowed, trembled }
-import ./fixtures { centers, even, offered, qwerty }
+import ./fixtures { centers, even, offered, qwerty, scores }
 
 // Two rows, with an apostrophe and one much larger key.
 fn keyboard() -> Layout {
@@ -54,4 +55,27 @@ test "trembling on a key that's only passed, or across the edge of two, changes 
   decoder.swipe(trembled(path, 1, each(sideways(3.0), circle(3.0)), each(5, 5000)))
   expect offered(decoder, 1) == ["wpo"]
   expect decoder.suggestions(1)[0].score > -0.1
+}
+
+// The whole swipe is a tremor across the edge between w and e.
+fn trembling_between_w_and_e() -> Decoder {
+  var decoder = Decoder(trials.qwerty(20.0, 30.0), even("w e wewewe"))
+  decoder.swipe([36.0, 44.0, 36.0, 44.0, 36.0, 44.0].map(x => Point { x, y: 15.0 }))
+  decoder
+}
+
+test "trembling is scored as its average point, but stays in the literal reading" {
+  decoder = trembling_between_w_and_e()
+  expect scores(decoder) == [("e", -0.781), ("w", -0.781), ("wewewe", -4.686)]
+  expect decoder.literal() == "wewewe"
+}
+
+test "a swipe that begins by trembling teaches where the finger came down" {
+  var decoder = trembling_between_w_and_e()
+  expect decoder.confirm("w") == 1
+  for number, key in decoder.learned_keys() {
+    drawn = decoder.layout.keys[number].center
+    right = if key.letters == "w" { 0.36 } else { 0.09 }
+    expect key.center.distance_to(Point { ..drawn, x: drawn.x + right }) < 1e-9
+  }
 }

@@ -1,7 +1,8 @@
 // Keys for digits and punctuation mustn't change a swipe that doesn't need them.
 
-import nearkeys { Decoder, Key, Layout, Offset, Options, Point }
+import nearkeys { Decoder, Key, Layout, Offset, Options, Point, Suggestion }
 import /bench/trials { qwerty, with_symbols }
+import /bench/typist { sideways, trembled }
 import ./fixtures { centers, even }
 
 test "a row of small or large symbol keys leaves a swipe's scores alone" {
@@ -67,3 +68,26 @@ test "unused keys never change what a swipe offers, wherever they are and whatev
 }
 
 fn keys_of(extras: Extras) -> List<Key> { extras.map(((label, shape)) => shape.key(unused[label])) }
+
+fn below_large_digit() -> Layout {
+  digit = Key { letters: "1", center: Point { x: 50.0, y: -30.0 }, width: 60.0, height: 60.0 }
+  Layout(qwerty(20.0, 30.0).keys + [digit])
+}
+
+// Swipes from w to the large digit and on to e, and shakes by a letter's width on the digit.
+fn swipe_by_digit(layout: Layout, words: Str, shakes: Int) -> List<Suggestion> {
+  var decoder = Decoder(layout, even(words))
+  decoder.swipe(trembled(centers(below_large_digit(), "w1e"), only_at: 1, sideways(20.0), shakes))
+  decoder.suggestions(9)
+}
+
+test "wide trembling inside a digit that no word uses is scored as if that key weren't there" {
+  offers = swipe_by_digit(below_large_digit(), "we wet", shakes: 12)
+  expect offers.size == 2 and offers == swipe_by_digit(qwerty(20.0, 30.0), "we wet", shakes: 12)
+}
+
+test "once a word uses that digit, the same trembling is taken out" {
+  offers = swipe_by_digit(below_large_digit(), "we wet w1e", shakes: 12)
+  expect offers[0].word == "w1e" and offers[0].score == 0.0
+  expect offers == swipe_by_digit(below_large_digit(), "we wet w1e", shakes: 0)
+}

@@ -1,7 +1,7 @@
 // The caller's list decides which words are offered, and how much each one weighs.
 
 import nearkeys { Decoder, Layout, Point }
-import ./fixtures { even, offered, press_out, weighted }
+import ./fixtures { even, offered, press_out, scores, weighted }
 
 // On the README's keyboard, these land on v, just beside c, and then on a and t.
 const taps = [Point { x: 93.0, y: 74.0 }, Point { x: 22.0, y: 47.0 }, Point { x: 88.0, y: 12.0 }]
@@ -35,6 +35,13 @@ test "words that differ in their bytes are both offered, even if they look alike
   var decoder = readme_decoder([("caf\u{e9}", 2.0), ("cafe\u{301}", 1.0)])
   press_out(edit decoder, "cafe")
   expect offered(decoder, 9) == ["caf\u{e9}", "cafe\u{301}"]
+}
+
+test "words that only differ in case are both offered, in the order of their bytes" {
+  var decoder = readme_decoder([("us", 1.0), ("US", 1.0)])
+  press_out(edit decoder, "us")
+  expect scores(decoder) == [("US", 0.0), ("us", 0.0)]
+  expect decoder.suggestions(9).all(it => not it.is_completion)
 }
 
 test "a symbol with no key is left out" {
