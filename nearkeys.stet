@@ -286,7 +286,7 @@ fn Decoder.letters_meant(self, word: Str) -> List<Letter>? {
 
   // Whether a word is the literal reading mustn't depend on which way the keys are marked.
   pairing = @alphabet.pairing
-  if pairing.comparable(word) != pairing.comparable(@literal()) {
+  if pairing.for_comparing(word) != pairing.for_comparing(@literal()) {
     letters = try @alphabet.spell(word)
     return if @is_read_with_slips(letters) { none } else { letters }
   }

@@ -2,9 +2,9 @@
 
 import text_search
 import unicode
-import ./composition { Split, is_mark }
+import ./composition { Exclusion, is_mark }
 import ./layout { Layout }
-import ./pairing { Pairing }
+import ./letters { Pairing }
 
 // A letter's position in its alphabet. Upper and lower case are the same letter.
 pub type Letter = u32
@@ -13,7 +13,7 @@ pub type Letter = u32
 pub type Alphabet {
   pub readonly pairing: Pairing,
   letters: Map<Char, Letter>,
-  splits: List<Split>,  // The letters that NFC takes apart.
+  exclusions: List<Exclusion>,  // Those of its letters that NFC takes apart.
   pub readonly keys: List<List<Int>>,
 }
   claim every _, letter in @letters { letter < @keys.size }
@@ -22,10 +22,10 @@ pub type Alphabet {
 pub fn Alphabet.new(layout: Layout) -> Alphabet {
   claim result.fits(layout.keys.size)
 
-  pairing = Pairing(layout)
+  pairing = Pairing(layout.keys.map(key => key.letters[..]))
   var letters = Map<Char, Letter>(), keys = List<List<Int>>()
   for number, key in layout.keys {
-    for char in composition.letters_in(normalized(key.letters, pairing)) {
+    for char in pairing.typed_by(key.letters) {
       next = u32.of(keys.size) else panic("Unicode has under 2^32 characters")
       letter = letters.get_or_insert(char, next)
       if letter == keys.size { keys.push([]) }
@@ -33,8 +33,8 @@ pub fn Alphabet.new(layout: Layout) -> Alphabet {
     }
   }
 
-  splits = composition.splits.filter(split => letters.has(split.whole))
-  Alphabet { pairing, letters, splits, keys }
+  exclusions = composition.exclusions.filter(it => letters.has(it.whole))
+  Alphabet { pairing, letters, exclusions, keys }
 }
 
 // Returns the letters that a person types for a word, or none if it can't be typed. Whatever has no
@@ -57,14 +57,18 @@ pub fn Alphabet.spell(self, word: Str) -> List<Letter>? {
 // Takes apart each character that has no key. An accent then goes back on its letter if that makes
 // one that has, so ệ is ê and a dot on a Vietnamese keyboard.
 fn Alphabet.parts_of(self, word: Str) -> List<Char> {
-  var split = ""
-  text = normalized(word, @pairing)
+  var taken_apart = ""
+  text = @pairing.for_spelling(word)
   for char in text.chars {
-    if @letters.has(char) { split.push_char(char) } else { split.add(unicode.nfd("{char}")) }
+    if @letters.has(char) {
+      taken_apart.push_char(char)
+    } else {
+      taken_apart.add(unicode.nfd("{char}"))
+    }
   }
 
   var parts = List<Char>(), base = 0
-  for part in split.chars {
+  for part in taken_apart.chars {
     if not is_mark(part) { base = parts.size }
     if base < parts.size
         and unicode.compose_chars(parts[base], part) is some(accented)
@@ -75,7 +79,7 @@ fn Alphabet.parts_of(self, word: Str) -> List<Char> {
     }
   }
 
-  composition.joined(parts, @splits)
+  composition.joined(parts, @exclusions)
 }
 
 // Returns what's typed in place of a character that has no key, and that Unicode doesn't take
@@ -94,12 +98,6 @@ fn Alphabet.substitute(self, char: Char) -> List<Letter>? {
   }
 
   spelling
-}
-
-// Accents are composed first, or the I in a decomposed İ or Î would be paired with a Turkish ı, and
-// again last, since a few letters, such as ǰ, are only one character in lower case.
-fn normalized(text: Str, pairing: Pairing) -> Text {
-  unicode.nfc(unicode.fold_simple(pairing.unified(unicode.nfc(text))))
 }
 
 // Whether every key that it names is in a layout of this size.

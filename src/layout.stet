@@ -1,7 +1,6 @@
 // Where a keyboard's keys are, and what's written on them.
 
-import unicode
-import ./composition { is_mark, letters_in }
+import ./letters
 
 // A position, in whatever unit the caller likes, such as pixels or millimeters.
 pub data Point { x: F64, y: F64 }
@@ -29,30 +28,11 @@ pub data Key { letters: Text, center: Point, width: F64, height: F64 }
 pub fn Key.first_letter(self) -> Text {
   claim result == @reading()
 
-  if @loose_part() is some(part) { part } else { unicode.first_graphemes(@letters, 1) }
+  letters.first_letter(@letters)
 }
 
 // The first character that a person sees on the key, byte for byte.
-pub spec fn Key.reading(self) -> [u8] {
-  if @loose_part() is some(part) { return part.bytes }
-  @letters.bytes[..unicode.first_grapheme_size(@letters)]
-}
-
-// Returns the first letter of a key that lists marks, or Korean or Kirat Rai letters, which Unicode
-// would run into a single grapheme. That letter may itself be written as up to three characters.
-fn Key.loose_part(self) -> Str? {
-  chars = @letters.char_list()
-  first = try chars.first()
-  if not (is_mark(first) or unicode.script(first) is :hangul | :kirat_rai) { return none }
-
-  var size = 1
-  for longer in 2..=3 {
-    if letters_in(@letters.first_chars(longer)).size == 1 { size = longer }
-  }
-
-  next = try chars.get(size)
-  if is_mark(first) or unicode.is_letter(next) { @letters.first_chars(size) } else { none }
-}
+pub spec fn Key.reading(self) -> [u8] { letters.reading(@letters) }
 
 // The edges count as part of the key.
 pub fn Key.contains(self, point: Point) -> Bool {

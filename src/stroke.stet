@@ -1,9 +1,7 @@
 // A swipe's path, redrawn in short steps so that it doesn't depend on the device's sampling rate.
 
-import unicode
-import ./composition { is_mark }
 import ./layout { Key, Layout, Point }
-import ./pairing { modifier_apostrophe }
+import ./letters { has_letter }
 
 // The longest step, in keys.
 pub const step_length = 0.25
@@ -30,15 +28,8 @@ pub fn Scale.new(layout: Layout) -> Scale {
 fn letter_keys(layout: Layout) -> List<Key> {
   claim result.size > 0
 
-  keys = layout.keys.filter(key => has_letter(key))
+  keys = layout.keys.filter(key => has_letter(key.letters))
   if keys.is_empty() { layout.keys } else { keys }
-}
-
-// A vowel sign or an accent counts, unless it's only written on a symbol, as in ❤️.
-pub fn has_letter(key: Key) -> Bool {
-  label = key.letters.char_list()
-  label.any(char => unicode.is_letter(char) and char != modifier_apostrophe)
-    or (label.first() is some(first) and is_mark(first))
 }
 
 pub fn Scale.in_keys(self, point: Point) -> Point {

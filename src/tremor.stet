@@ -6,6 +6,7 @@
 import vectors { vec2 }
 import ./alphabet { Alphabet }
 import ./layout { Key, Layout, Point }
+import ./letters { has_letter }
 import ./prefix_tree { PrefixTree }
 import ./stroke { Scale }
 
@@ -27,7 +28,7 @@ pub fn resting_keys(layout: Layout, alphabet: Alphabet, tree: PrefixTree) -> Lis
 
   var keys = List<Key>()
   for number, key in layout.keys {
-    if stroke.has_letter(key) or used.has(number) { keys.push(key) }
+    if has_letter(key.letters) or used.has(number) { keys.push(key) }
   }
 
   keys
