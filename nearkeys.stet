@@ -92,7 +92,7 @@ pub type Decoder {
   pub readonly offsets: List<Offset>,  // What's been learned about each key.
   options: Options,
   alphabet: Alphabet,
-  resting_keys: List<Key>,
+  resting_keys: List<Key>,  // A swipe may tremble from edge to edge of these, and count as still.
   vocabulary: Frozen<Vocabulary>,
   tree: Frozen<PrefixTree>,
   start: Stage,
@@ -202,12 +202,15 @@ pub fn Decoder.swipe(edit self, path: [Point]) fails InputError {
   if path.is_empty() { fail :empty_swipe }
   if not path.all(point => point.is_finite()) { fail :not_finite }
   scale = Scale(@layout)
-  samples = stroke.resample(path, scale) else fail :swipe_too_long
-  var literal_keys = samples.map(sample => @layout.key_at(sample))
+
+  // The literal reading follows the path as it was drawn, trembling and all.
+  drawn = stroke.resample(path, scale) else fail :swipe_too_long
+  var literal_keys = drawn.map(sample => @layout.key_at(sample))
   literal_keys.dedup()
 
-  // Steadying can only make a path overflow by rounding, at the very ends of the floats.
-  steady = stroke.resample(tremor.steadied(path, @resting_keys, scale), scale) else take samples
+  // Words are scored on a second path, with the trembling taken out. That one can only overflow by
+  // rounding, at the very ends of the floats.
+  steady = stroke.resample(tremor.steadied(path, @resting_keys, scale), scale) else take drawn
 
   // Only the beam with no slips goes on, so nothing is corrected for the rest of the word either.
   var scorer = Swipe(steady, @learned_keys(), scale)

@@ -3,7 +3,7 @@
 import ./layout { Key, Layout, Point }
 import ./letters { has_letter }
 
-// The longest step, in keys.
+// The longest step, in keys, for a swipe of ordinary length.
 pub const step_length = 0.25
 
 // A swipe that would take more steps, and so crosses over 100 keys, gets longer ones instead.
@@ -49,15 +49,11 @@ pub fn resample(path: [Point], scale: Scale) -> List<Point>? {
   if not length < F64.max_value() / 2.0 { return none }
   step = max(step_length, length / most_steps)
 
+  corners = thinned(path, scale, step)
   var samples: List<Point> = [path[0]]
-  for at, end in path {
-    start = samples[samples.size - 1]
-    if start == end { continue }
-
-    // A finger that trembles in one place isn't going anywhere.
+  for at in 1..corners.size {
+    (start, end) = (corners[at - 1], corners[at])
     distance = scale.distance(start, end)
-    if distance < step and at < path.size - 1 { continue }
-
     pieces = (distance / step).ceil().to_int(0, most_samples) else too_many_samples()
     if max(pieces, 1) > most_samples - samples.size { too_many_samples() }
     for piece in 1..pieces { samples.push(start.toward(end, F64(piece) / F64(pieces))) }
@@ -65,6 +61,23 @@ pub fn resample(path: [Point], scale: Scale) -> List<Point>? {
   }
 
   samples
+}
+
+// Leaves out each point that's less than `gap` keys from the last one that was kept, since such
+// short moves are a device's jitter or its sampling rate. The path keeps both of its ends.
+pub fn thinned(path: [Point], scale: Scale, gap: F64) -> List<Point> {
+  require path.size > 0
+
+  claim result.size > 0
+
+  var points: List<Point> = [path[0]]
+  for at, point in path {
+    last = points[points.size - 1]
+    if point == last { continue }
+    if at == path.size - 1 or scale.distance(last, point) >= gap { points.push(point) }
+  }
+
+  points
 }
 
 pub fn too_many_samples() -> never { panic("a path's parts are no longer than the whole") }

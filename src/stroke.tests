@@ -6,9 +6,15 @@ test "a long move is cut into quarters of a key, and keeps its corner" {
   expect resample(along([0.0, 8.0, 4.0]), wide) == along([0.0, 2.0, 4.0, 6.0, 8.0, 6.0, 4.0])
 }
 
-test "trembling is left out, but both ends are kept" {
+test "moves that are shorter than a step are left out, but both ends are kept" {
   expect resample(along([0.0, 1.0, -1.0, 1.0, -1.0, 0.5]), wide) == along([0.0, 0.5])
   expect resample(along([3.0, 3.0]), wide) == along([3.0])
+}
+
+test "thinning measures each gap from the last point that it kept" {
+  path = along([0.0, 1.0, 2.0, 3.0, 4.0, 5.0])
+  expect thinned(path, wide, gap: 0.25) == along([0.0, 2.0, 4.0, 5.0])
+  expect thinned(path, wide, gap: 0.5) == along([0.0, 4.0, 5.0])
 }
 
 test "a huge path gets longer steps, until its length overflows" {

@@ -40,7 +40,9 @@ pub fn steadied(path: [Point], keys: [Key], scale: Scale) -> List<Point> {
 
   claim result.size > 0
 
-  points = thinned(path, scale)
+  // A device's own jitter mustn't be seen as turning. Unlike in `resample`, the gap doesn't grow
+  // past 100 keys, or a long tremor would be thinned until its turns didn't show.
+  points = stroke.thinned(path, scale, gap: stroke.step_length)
   turns = turns_along(points.map(point => scale.in_keys(point)))
   var steady = List<Point>(), start = 0
   while start < points.size {
@@ -55,22 +57,6 @@ pub fn steadied(path: [Point], keys: [Key], scale: Scale) -> List<Point> {
   }
 
   steady
-}
-
-// Leaves out the points that resampling would, so that a device's own jitter isn't seen as turning.
-fn thinned(path: [Point], scale: Scale) -> List<Point> {
-  require path.size > 0
-
-  claim result.size > 0
-
-  var points: List<Point> = [path[0]]
-  for at, point in path {
-    last = points[points.size - 1]
-    is_end = at == path.size - 1 and point != last
-    if is_end or scale.distance(last, point) >= stroke.step_length { points.push(point) }
-  }
-
-  points
 }
 
 // Returns how many degrees the path turns at each point, to either side.
