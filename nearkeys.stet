@@ -14,7 +14,7 @@ import ./src/habits
 import ./src/layout as layouts
 import ./src/prefix_tree { PrefixTree }
 import ./src/ranking { Match }
-import ./src/slips { Stage }
+import ./src/slips { Stage, slip_limit }
 import ./src/stroke { Scale }
 import ./src/swipe { Swipe }
 import ./src/tremor
@@ -104,8 +104,8 @@ pub type Decoder {
   claim every at, step in @steps {
     step.stage.beams.size == if has_swipe(@steps, at + 1) { 1 } else { @options.max_slips + 1 }
   }
-  claim @start.is_within(@options.beam_width)
-  claim every step in @steps { step.stage.is_within(@options.beam_width) }
+  claim @start.fits_width(@options.beam_width)
+  claim every step in @steps { step.stage.fits_width(@options.beam_width) }
   claim every step in @steps { step.literal_keys.all(key => 0 <= key < @layout.keys.size) }
   claim every step in @steps { is_finite(step.input) }
   // Every number that stands for a key, a letter, a word or a prefix is in range.
@@ -381,36 +381,41 @@ pub fn Decoder.suggestions(self, count: Size) -> List<Suggestion> {
   // margin, or would be with no corrections.
   claim every suggestion in result {
     any kept: Match {
-      @keeps(kept) and @spares(kept) and @is_shown_as(kept, suggestion)
+      @keeps(kept) and @survives_margin(kept) and @is_shown_as(kept, suggestion)
     }
   }
 
   // A word that the beam keeps, within any margin, is only left out if the list is full of words
   // that score as well.
   claim every kept: Match {
-    if @keeps(kept) and @is_within_margin(kept, most_slips: 2) {
+    if @keeps(kept) and @is_within_margin(kept, max_slips: slip_limit) {
       @is_offered(kept, result)
         or (result.size == count and result.all(it => it.score >= costs.score(kept.cost)))
     }
   }
 
   // A correction doesn't push a word out of the margin.
-  claim every plain: Match {
-    if @allows_uncorrected(plain) and count > @vocabulary.words.size { @is_offered(plain, result) }
+  claim every uncorrected: Match {
+    if @allows_uncorrected(uncorrected) and count > @vocabulary.words.size {
+      @is_offered(uncorrected, result)
+    }
   }
 
   // The margin only filters the list that there would be without it.
-  claim identical(result, @best_matches(count).filter(it => @spares(it)).map(it => @shown(it)))
+  claim identical(
+    result,
+    @best_matches(count).filter(it => @survives_margin(it)).map(it => @shown(it)),
+  )
 
   spec all = @best_matches(count)
-  matches = @less_hopeless(@best_matches(count))
-  prove every found in matches { @keeps(found) and @spares(found) }
+  matches = @apply_margin(@best_matches(count))
+  prove every found in matches { @keeps(found) and @survives_margin(found) }
   prove every found in all {
-    if @spares(found) { matches.has(found) }
+    if @survives_margin(found) { matches.has(found) }
   }
 
   prove every kept: Match {
-    if @keeps(kept) and @is_within_margin(kept, most_slips: 2) {
+    if @keeps(kept) and @is_within_margin(kept, max_slips: slip_limit) {
       ranking.has_word(matches, kept)
         or (matches.size == count and ranking.come_before(matches, kept))
     }
@@ -432,11 +437,11 @@ fn Decoder.best_matches(self, count: Size) -> List<Match> {
   ranking.best_matches(@allowed_beams(), @tree.value, count, @completes())
 }
 
-fn Decoder.less_hopeless(self, take matches: List<Match>) -> List<Match> {
+fn Decoder.apply_margin(self, take matches: List<Match>) -> List<Match> {
   proved require every found in matches { @keeps(found) }
   proved require ranking.are_best(matches, @allowed_beams(), @tree.value, @completes())
 
-  claim result == (old matches).filter(it => @spares(it))
+  claim result == (old matches).filter(it => @survives_margin(it))
 
   margin = @options.margin else return matches
   most = costs.of_margin(margin)
@@ -448,16 +453,16 @@ fn Decoder.less_hopeless(self, take matches: List<Match>) -> List<Match> {
   }
 
   prove every it: Match {
-    @is_within_margin(it, most_slips: 2)
-      == ranking.is_near_best(it, most, allowed, @tree.value, completes)
+    @is_within_margin(it, max_slips: slip_limit)
+      == ranking.is_within_margin(it, most, allowed, @tree.value, completes)
   }
 
   prove every it: Match {
-    @is_within_margin(it, most_slips: 0)
-      == ranking.is_near_best(it, most, allowed[..1], @tree.value, completes)
+    @is_within_margin(it, max_slips: 0)
+      == ranking.is_within_margin(it, most, allowed[..1], @tree.value, completes)
   }
 
-  ranking.within(most, matches, allowed, @tree.value, completes)
+  ranking.apply_margin(most, matches, allowed, @tree.value, completes)
 }
 
 fn Decoder.allowed_beams(self) -> [beams.Beam] { @stage_after(@steps.size).allowed(@steps.size) }
@@ -513,26 +518,27 @@ pub spec fn Decoder.knows_only(self, words: [Word]) -> Bool {
     and every word in @vocabulary.words { is_listed(word.text, words) }
 }
 
-// Whether `plain` corrects nothing, and is otherwise the same as this one, with the same inputs.
-pub spec fn Decoder.adds_corrections_to(self, plain: Decoder) -> Bool {
-  plain.options == Options { ..@options, max_slips: 0 }
-    and identical(@layout, plain.layout)
-    and identical(@offsets, plain.offsets)
-    and identical(@alphabet, plain.alphabet)
-    and identical(@resting_keys, plain.resting_keys)
-    and identical(@vocabulary, plain.vocabulary)
-    and identical(@tree, plain.tree)
-    and @start.beams[0] == plain.start.beams[0]
-    and @steps.size == plain.steps.size
+// Whether `uncorrected` corrects nothing, and is otherwise the same as this one, with the same
+// inputs.
+pub spec fn Decoder.adds_corrections_to(self, uncorrected: Decoder) -> Bool {
+  uncorrected.options == Options { ..@options, max_slips: 0 }
+    and identical(@layout, uncorrected.layout)
+    and identical(@offsets, uncorrected.offsets)
+    and identical(@alphabet, uncorrected.alphabet)
+    and identical(@resting_keys, uncorrected.resting_keys)
+    and identical(@vocabulary, uncorrected.vocabulary)
+    and identical(@tree, uncorrected.tree)
+    and @start.beams[0] == uncorrected.start.beams[0]
+    and @steps.size == uncorrected.steps.size
     and every at, step in @steps {
-      identical(step.input, plain.steps[at].input)
-        and step.stage.beams[0] == plain.steps[at].stage.beams[0]
+      identical(step.input, uncorrected.steps[at].input)
+        and step.stage.beams[0] == uncorrected.steps[at].stage.beams[0]
     }
 }
 
-// Whether `plain` has no margin, and is otherwise the same as this one, with the same inputs.
-pub spec fn Decoder.adds_margin_to(self, plain: Decoder) -> Bool {
-  identical(plain, Decoder { ..self, options: Options { ..@options, margin: none } })
+// Whether `marginless` has no margin, and is otherwise the same as this one, with the same inputs.
+pub spec fn Decoder.adds_margin_to(self, marginless: Decoder) -> Bool {
+  identical(marginless, Decoder { ..self, options: Options { ..@options, margin: none } })
 }
 
 // Whether the beam has spelled a word, or begun one that may be completed, at this cost.
@@ -546,10 +552,10 @@ spec fn Decoder.keeps(self, it: Match) -> Bool {
 }
 
 // Whether a match is within the margin, if there's one, of every word with up to this many slips.
-spec fn Decoder.is_within_margin(self, it: Match, most_slips: Int) -> Bool {
+spec fn Decoder.is_within_margin(self, it: Match, max_slips: Int) -> Bool {
   margin = @options.margin else return true
   every other: Match {
-    if @keeps(other) and other.slips <= most_slips {
+    if @keeps(other) and other.slips <= max_slips {
       it.cost - other.cost <= costs.of_margin(margin)
     }
   }
@@ -557,13 +563,14 @@ spec fn Decoder.is_within_margin(self, it: Match, most_slips: Int) -> Bool {
 
 // Whether a match could be offered with `max_slips` at 0.
 spec fn Decoder.allows_uncorrected(self, it: Match) -> Bool {
-  @keeps(it) and it.slips == 0 and @is_within_margin(it, most_slips: 0)
+  @keeps(it) and it.slips == 0 and @is_within_margin(it, max_slips: 0)
 }
 
 // Whether a match is within the margin, or its word would be with no corrections.
-spec fn Decoder.spares(self, it: Match) -> Bool {
-  @is_within_margin(it, most_slips: 2)
-    or any plain: Match { plain.rank == it.rank and @allows_uncorrected(plain) }
+spec fn Decoder.survives_margin(self, it: Match) -> Bool {
+  @is_within_margin(it, max_slips: slip_limit) or any uncorrected: Match {
+    uncorrected.rank == it.rank and @allows_uncorrected(uncorrected)
+  }
 }
 
 spec fn Decoder.is_offered(self, kept: Match, suggestions: [Suggestion]) -> Bool {

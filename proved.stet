@@ -96,13 +96,13 @@ pub fn suggestions_after(
 // Correcting only adds. Whatever a person does, a word that they'd be offered with no corrections
 // is still offered, at no lower a score, if they ask for enough. With no margin, that's whenever
 // the list isn't full.
-pub fn suggestions_with_and_without(
+pub fn suggestions_with_and_without_corrections(
   layout: Layout,
   words: [Word],
   options: Options,
   actions: [Action],
   count: Size,
-  plain_count: Size,
+  uncorrected_count: Size,
 ) -> (List<Suggestion>, List<Suggestion>) {
   claim if succeeds and (count > words.size or (options.margin is none and result.0.size < count)) {
     every wanted in result.1 {
@@ -111,43 +111,54 @@ pub fn suggestions_with_and_without(
   }
 
   var decoder = Decoder(layout, words, options)
-  var plain = Decoder(layout, words, Options { ..options, max_slips: 0 })
+  var uncorrected = Decoder(layout, words, Options { ..options, max_slips: 0 })
   for action in actions {
     // Both have the same beams for no slips.
-    invariant decoder.adds_corrections_to(plain) and decoder.knows_only(words)
+    invariant decoder.adds_corrections_to(uncorrected) and decoder.knows_only(words)
 
-    perform_on_both(edit decoder, edit plain, action)
+    perform_with_and_without_corrections(edit decoder, edit uncorrected, action)
   }
 
-  proof nearkeys.plain_words_are_spared(decoder, plain, count, plain_count)
-  (decoder.suggestions(count), plain.suggestions(plain_count))
+  proof nearkeys.plain_words_are_spared(decoder, uncorrected, count, uncorrected_count)
+  (decoder.suggestions(count), uncorrected.suggestions(uncorrected_count))
 }
 
-fn perform_on_both(edit decoder: Decoder, edit plain: Decoder, action: Action) {
-  proved require decoder.adds_corrections_to(plain)
+fn perform_with_and_without_corrections(
+  edit decoder: Decoder,
+  edit uncorrected: Decoder,
+  action: Action,
+) {
+  proved require decoder.adds_corrections_to(uncorrected)
 
-  claim decoder.adds_corrections_to(plain)
+  claim decoder.adds_corrections_to(uncorrected)
 
-  if action is :enter(input) { return enter_in_both(edit decoder, edit plain, input) }
+  if action is :enter(input) {
+    return enter_with_and_without_corrections(edit decoder, edit uncorrected, input)
+  }
+
   perform(edit decoder, action)
-  perform(edit plain, action)
+  perform(edit uncorrected, action)
 
   // The two may learn differently from a word, and the rule is about equal offsets.
-  plain.restore_offsets(decoder.offsets) catch _ {}
+  uncorrected.restore_offsets(decoder.offsets) catch _ {}
 }
 
-fn enter_in_both(edit decoder: Decoder, edit plain: Decoder, input: Input) {
-  proved require decoder.adds_corrections_to(plain)
+fn enter_with_and_without_corrections(
+  edit decoder: Decoder,
+  edit uncorrected: Decoder,
+  input: Input,
+) {
+  proved require decoder.adds_corrections_to(uncorrected)
 
-  claim decoder.adds_corrections_to(plain)
+  claim decoder.adds_corrections_to(uncorrected)
 
   enter(edit decoder, input) catch _ {}
-  enter(edit plain, input) catch _ {}
+  enter(edit uncorrected, input) catch _ {}
 }
 
 // A margin only takes words away, and never the best. Whatever a person does, those that are left
 // have the same scores and order as with no margin and the same offsets.
-pub fn suggestions_within_margin(
+pub fn suggestions_with_and_without_margin(
   layout: Layout,
   words: [Word],
   options: Options,
@@ -158,32 +169,36 @@ pub fn suggestions_within_margin(
   claim if succeeds { identical(result.0.first(), result.1.first()) }
 
   var decoder = Decoder(layout, words, options)
-  var plain = Decoder(layout, words, Options { ..options, margin: none })
+  var marginless = Decoder(layout, words, Options { ..options, margin: none })
   for action in actions {
     // Both have the same beams and the same literal reading.
-    invariant decoder.adds_margin_to(plain)
+    invariant decoder.adds_margin_to(marginless)
 
-    perform_alike(edit decoder, edit plain, action)
+    perform_with_and_without_margin(edit decoder, edit marginless, action)
   }
 
-  proof nearkeys.margin_only_takes_away(decoder, plain, count)
-  (decoder.suggestions(count), plain.suggestions(count))
+  proof nearkeys.margin_only_takes_away(decoder, marginless, count)
+  (decoder.suggestions(count), marginless.suggestions(count))
 }
 
-fn perform_alike(edit decoder: Decoder, edit plain: Decoder, action: Action) {
-  proved require decoder.adds_margin_to(plain)
+fn perform_with_and_without_margin(
+  edit decoder: Decoder,
+  edit marginless: Decoder,
+  action: Action,
+) {
+  proved require decoder.adds_margin_to(marginless)
 
-  claim decoder.adds_margin_to(plain)
+  claim decoder.adds_margin_to(marginless)
 
   if action is :enter(input) {
     enter(edit decoder, input) catch _ {}
-    enter(edit plain, input) catch _ {}
+    enter(edit marginless, input) catch _ {}
     return
   }
 
   perform(edit decoder, action)
-  perform(edit plain, action)
+  perform(edit marginless, action)
 
   // That the two learn the same from a word is only tested.
-  plain.restore_offsets(decoder.offsets) catch _ {}
+  marginless.restore_offsets(decoder.offsets) catch _ {}
 }

@@ -3,7 +3,7 @@
 import ./beam { Beam, Hypothesis, is_sound }
 import ./costs { Cost }
 import ./prefix_tree { NodeId, PrefixTree, Rank }
-import ./slips { Slips }
+import ./slips { Slips, most_beams }
 
 pub data Match { cost: Cost, rank: Rank, slips: Slips, is_completion: Bool }
 
@@ -13,7 +13,7 @@ type Lead { best: Match, subtree: NodeId? }
 // Returns the `count` cheapest words, each only once. A subtree is only opened when its best word
 // is next in line, so the work depends on `count`, and not on how many words have the prefix.
 pub fn best_matches(beams: [Beam], tree: PrefixTree, count: Size, completes: Bool) -> List<Match> {
-  proved require beams.size <= 3, every beam in beams { is_sound(beam, tree) }
+  proved require beams.size <= most_beams, every beam in beams { is_sound(beam, tree) }
 
   claim result.size <= count and result.size <= tree.word_costs.size
   claim every found in result { found.rank < tree.word_costs.size and found.cost >= 0 }
@@ -60,32 +60,42 @@ pub fn best_matches(beams: [Beam], tree: PrefixTree, count: Size, completes: Boo
 
 // Leaves out those of the best matches that cost more than `margin` over the first. Correcting only
 // adds, so a word also stays if it would be within the margin with no corrections.
-pub fn within(
+pub fn apply_margin(
   margin: Cost,
   matches: [Match],
   beams: [Beam],
   tree: PrefixTree,
   completes: Bool,
 ) -> List<Match> {
-  proved require 1 <= beams.size <= 3, every beam in beams { is_sound(beam, tree) }
+  proved require 1 <= beams.size <= most_beams, every beam in beams { is_sound(beam, tree) }
   proved require margin >= 0, every found in matches { found.cost >= 0 }
   proved require are_best(matches, beams, tree, completes)
 
-  claim result == matches.filter(found => is_spared(found, margin, beams, tree, completes))
+  claim result == matches.filter(found => survives_margin(found, margin, beams, tree, completes))
 
   best = matches.first() else return []
   is_in_doubt = beams.size > 1 and matches.any(found => found.cost - best.cost > margin)
-  uncorrected = if is_in_doubt { words_within(margin, beams[..1], tree, completes) } else { Set() }
+  uncorrected = if is_in_doubt {
+    words_within_margin(margin, beams[..1], tree, completes)
+  } else {
+    Set()
+  }
+
   matches.filter(found => found.cost - best.cost <= margin or uncorrected.has(found.rank))
 }
 
 // Returns all the words that cost at most `margin` over the cheapest.
-fn words_within(margin: Cost, beams: [Beam], tree: PrefixTree, completes: Bool) -> Set<Rank> {
-  proved require beams.size <= 3, every beam in beams { is_sound(beam, tree) }
+fn words_within_margin(
+  margin: Cost,
+  beams: [Beam],
+  tree: PrefixTree,
+  completes: Bool,
+) -> Set<Rank> {
+  proved require beams.size <= most_beams, every beam in beams { is_sound(beam, tree) }
   proved require margin >= 0
 
   claim every rank: Rank {
-    result.has(rank) == has_near_best(rank, margin, beams, tree, completes)
+    result.has(rank) == is_word_within_margin(rank, margin, beams, tree, completes)
   }
 
   var leads = first_leads(beams, tree, completes), ranks = Set<Rank>()
@@ -93,7 +103,7 @@ fn words_within(margin: Cost, beams: [Beam], tree: PrefixTree, completes: Bool) 
   ranks.add(best.rank)
   while next_match(edit leads, tree) is some(next) and next.cost - best.cost <= margin {
     invariant every rank: Rank {
-      if ranks.has(rank) { has_near_best(rank, margin, beams, tree, completes) }
+      if ranks.has(rank) { is_word_within_margin(rank, margin, beams, tree, completes) }
     }
 
     invariant every other: Match {
@@ -113,7 +123,7 @@ fn words_within(margin: Cost, beams: [Beam], tree: PrefixTree, completes: Bool) 
 }
 
 fn first_leads(beams: [Beam], tree: PrefixTree, completes: Bool) -> Heap<Lead> {
-  proved require beams.size <= 3, every beam in beams { is_sound(beam, tree) }
+  proved require beams.size <= most_beams, every beam in beams { is_sound(beam, tree) }
 
   claim are_sound(result.items(), tree)
   claim every it: Match {
@@ -281,7 +291,7 @@ pub spec fn is_candidate(it: Match, beams: [Beam], tree: PrefixTree, completes: 
 }
 
 // Whether no candidate is cheaper than this by more than the margin.
-pub spec fn is_near_best(
+pub spec fn is_within_margin(
   it: Match,
   margin: Int,
   beams: [Beam],
@@ -293,7 +303,7 @@ pub spec fn is_near_best(
   }
 }
 
-pub spec fn has_near_best(
+pub spec fn is_word_within_margin(
   rank: Rank,
   margin: Int,
   beams: [Beam],
@@ -303,20 +313,20 @@ pub spec fn has_near_best(
   any it: Match {
     it.rank == rank
       and is_candidate(it, beams, tree, completes)
-      and is_near_best(it, margin, beams, tree, completes)
+      and is_within_margin(it, margin, beams, tree, completes)
   }
 }
 
 // Whether a match is within the margin, or its word would be with no corrections.
-pub spec fn is_spared(
+pub spec fn survives_margin(
   it: Match,
   margin: Int,
   beams: [Beam],
   tree: PrefixTree,
   completes: Bool,
 ) -> Bool {
-  is_near_best(it, margin, beams, tree, completes)
-    or (beams.size > 0 and has_near_best(it.rank, margin, beams[..1], tree, completes))
+  is_within_margin(it, margin, beams, tree, completes)
+    or (beams.size > 0 and is_word_within_margin(it.rank, margin, beams[..1], tree, completes))
 }
 
 // Whether each match is its word's cheapest candidate, and the first is the cheapest of all.

@@ -4,8 +4,14 @@ import ./beam as beams { Beam, Hypothesis, Width }
 import ./costs { Cost }
 import ./prefix_tree { NodeId, PrefixTree }
 
+// The highest that `max_slips` can be.
+pub const slip_limit = 2
+
+// There's a beam for each number of slips, from 0.
+pub const most_beams = slip_limit + 1
+
 // A number of slips in one word.
-pub type Slips = Int where 0 <= it <= 2
+pub type Slips = Int where 0 <= it <= slip_limit
 
 // What may have been meant by the inputs so far.
 pub data Stage {
@@ -18,19 +24,19 @@ pub data Stage {
 
 // Whether its prefixes and letters are all in range, with costs that can't overflow.
 pub spec fn Stage.is_sound(self, tree: PrefixTree, letter_count: Int) -> Bool {
-  1 <= @beams.size <= 3
+  1 <= @beams.size <= most_beams
     and @beams.all(beam => beams.is_sound(beam, tree))
     and (@beams.size == 1
       or (@letter_costs.size == letter_count and beams.are_bounded(@letter_costs)))
 }
 
-pub spec fn Stage.is_within(self, width: Int) -> Bool { @beams.all(beam => beam.size <= width) }
+pub spec fn Stage.fits_width(self, width: Int) -> Bool { @beams.all(beam => beam.size <= width) }
 
 // The stage before any input, where the first letters may already have been missed.
 pub fn start(tree: PrefixTree, letter_count: Size, max_slips: Slips, width: Width) -> Stage {
   proved require tree.fits(letter_count)
 
-  claim result.is_sound(tree, letter_count) and result.is_within(width)
+  claim result.is_sound(tree, letter_count) and result.fits_width(width)
   claim result.beams.size == max_slips + 1 and result.beams[0] == beams.start(tree)
 
   any_letter = List<Cost?>.filled(letter_count, 0)
@@ -57,7 +63,7 @@ pub fn Stage.advance(
   proved require @beams.size <= earlier.beams.size
   proved require tree.fits(letter_costs.size), beams.are_bounded(letter_costs)
 
-  claim result.is_sound(tree, letter_count) and result.is_within(width)
+  claim result.is_sound(tree, letter_count) and result.fits_width(width)
   claim result.beams.size == @beams.size
 
   // The beam with no slips owes nothing to the others.

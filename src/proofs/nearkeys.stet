@@ -2,61 +2,67 @@
 
 part of nearkeys
 
-// Each word that `plain` offers is one that the other decoder's margin spares.
+// Each word that `uncorrected` offers survives the other decoder's margin.
 pub proof fn plain_words_are_spared(
   decoder: Decoder,
-  plain: Decoder,
+  uncorrected: Decoder,
   count: Size,
-  plain_count: Size,
+  uncorrected_count: Size,
 ) {
-  require decoder.adds_corrections_to(plain)
+  require decoder.adds_corrections_to(uncorrected)
 
-  claim every wanted in plain.suggestions(plain_count) {
+  claim every wanted in uncorrected.suggestions(uncorrected_count) {
     any kept: Match {
       decoder.allows_uncorrected(kept) and decoder.is_shown_as(kept, wanted)
     }
   }
 
-  prove every it: Match { plain.keeps(it) == (decoder.keeps(it) and it.slips == 0) }
   prove every it: Match {
-    plain.is_within_margin(it, 2) == decoder.is_within_margin(it, 0)
+    uncorrected.keeps(it) == (decoder.keeps(it) and it.slips == 0)
   }
 
   prove every it: Match {
-    plain.is_within_margin(it, 0) == decoder.is_within_margin(it, 0)
+    uncorrected.is_within_margin(it, max_slips: slip_limit)
+      == decoder.is_within_margin(it, max_slips: 0)
   }
 
-  prove every wanted in plain.suggestions(plain_count) {
+  prove every it: Match {
+    uncorrected.is_within_margin(it, max_slips: 0) == decoder.is_within_margin(it, max_slips: 0)
+  }
+
+  prove every wanted in uncorrected.suggestions(uncorrected_count) {
     any kept: Match {
-      plain.allows_uncorrected(kept) and plain.is_shown_as(kept, wanted)
+      uncorrected.allows_uncorrected(kept) and uncorrected.is_shown_as(kept, wanted)
     }
   }
 }
 
-pub proof fn margin_only_takes_away(decoder: Decoder, plain: Decoder, count: Size) {
-  require decoder.adds_margin_to(plain)
+pub proof fn margin_only_takes_away(decoder: Decoder, marginless: Decoder, count: Size) {
+  require decoder.adds_margin_to(marginless)
 
-  claim is_part_of(decoder.suggestions(count), plain.suggestions(count))
-  claim identical(decoder.suggestions(count).first(), plain.suggestions(count).first())
+  claim is_part_of(decoder.suggestions(count), marginless.suggestions(count))
+  claim identical(decoder.suggestions(count).first(), marginless.suggestions(count).first())
 
   all = decoder.best_matches(count)
-  filter_all(all, it => plain.spares(it))
-  prove if all.size > 0 { decoder.spares(all[0]) }
-  spared_are_part(decoder, all)
+  filter_all(all, it => marginless.survives_margin(it))
+  prove if all.size > 0 { decoder.survives_margin(all[0]) }
+  survivors_are_part(decoder, all)
 }
 
-proof fn spared_are_part(decoder: Decoder, matches: [Match]) {
+proof fn survivors_are_part(decoder: Decoder, matches: [Match]) {
   require every found in matches {
     found.rank < decoder.vocabulary.words.size and found.cost >= 0
   }
 
-  spec left = matches.filter(it => decoder.spares(it)).map(it => decoder.shown(it))
+  spec left = matches.filter(it => decoder.survives_margin(it)).map(it => decoder.shown(it))
   spec all = matches.map(it => decoder.shown(it))
 
   claim is_part_of(left, all)
-  claim if matches.size == 0 or decoder.spares(matches[0]) { identical(left.first(), all.first()) }
+  claim if matches.size == 0 or decoder.survives_margin(matches[0]) {
+    identical(left.first(), all.first())
+  }
 
-  if matches.size > 0 { spared_are_part(decoder, matches[..matches.size - 1]) }
+  if matches.size > 0 { survivors_are_part(decoder, matches[..matches.size - 1]) }
 }
 
 // Whether `left` is what remains of `all` once some suggestions have been taken out.
