@@ -2,7 +2,7 @@
 
 pub module
 
-part src/proofs/nearkeys
+part src/decoder/confirming, src/decoder/specs, src/decoder/suggesting, src/proofs/nearkeys
 
 // A panic would end the caller's program, so each index and sum here and in src/ has to be proved.
 must only panic explicitly
@@ -280,58 +280,6 @@ pub fn Decoder.confirm(edit self, word: Str) -> ignorable Int {
   learned
 }
 
-// Returns the letters to line the inputs up with, or none if the word can't be typed or has a slip.
-//
-// The literal reading is spelled a key at a time. As a whole it may have more or fewer letters than
-// were typed, since a key can read as a letter with marks, or compose with the one before it.
-fn Decoder.letters_meant(self, word: Str) -> List<Letter>? {
-  claim if result is some(spelling) { @alphabet.has_all(spelling) }
-
-  // Whether a word is the literal reading mustn't depend on which way the keys are marked.
-  pairing = @alphabet.pairing
-  if pairing.for_comparing(word) != pairing.for_comparing(@literal()) {
-    letters = try @alphabet.spell(word)
-    return if @is_read_with_slips(letters) { none } else { letters }
-  }
-
-  var spelling = List<Letter>()
-  for key in @literal_keys() {
-    reading = try @alphabet.spell(@layout.keys[key].first_letter())
-    spelling.push(reading[0])
-  }
-
-  spelling
-}
-
-// Whether a spelling's best reading has a slip. Its word may not be in the vocabulary, or the beam
-// may have dropped it, so the inputs are read again in a tree of its own, where nothing is dropped.
-fn Decoder.is_read_with_slips(self, spelling: [Letter]) -> Bool {
-  proved require @alphabet.has_all(spelling)
-
-  if @stage_after(@steps.size).beams.size == 1 { return false }
-  tree = PrefixTree.of_spelling(spelling) else return false
-  width = tree.nodes.size
-
-  var stage = slips.start(tree, @alphabet.keys.size, @options.max_slips, width)
-  var earlier = copy stage
-  for step in @steps {
-    next = stage.advance(earlier, tree, step.stage.letter_costs, width)
-    earlier = replace(edit stage, next)
-  }
-
-  best = ranking.best_matches(stage.allowed(@steps.size), tree, 1, @options.completes_words)
-  best.any(it => it.slips > 0)
-}
-
-// A letter that's on several keys is taken to have been aimed at the nearest.
-fn Decoder.learn(edit self, letter: Letter, point: Point) -> Bool {
-  proved require letter < @alphabet.keys.size, point.is_finite()
-
-  keys = @learned_keys()
-  meant = @alphabet.keys[letter].min_by(key => costs.of_touch(keys[key], point)) else never
-  habits.learn(edit @offsets, @layout.keys, meant, point)
-}
-
 // Replaces what's been learned with the `offsets` of an earlier decoder that had the same keys in
 // the same order, at any size. Inputs that have already been entered keep their scores.
 pub fn Decoder.restore_offsets(edit self, offsets: [Offset]) fails WrongKeyCount {
@@ -432,57 +380,6 @@ pub fn Decoder.suggestions(self, count: Size) -> List<Suggestion> {
   matches.map(found => @shown(found))
 }
 
-fn Decoder.best_matches(self, count: Size) -> List<Match> {
-  if @steps.is_empty() { return [] }
-  ranking.best_matches(@allowed_beams(), @tree.value, count, @completes())
-}
-
-fn Decoder.apply_margin(self, take matches: List<Match>) -> List<Match> {
-  proved require every found in matches { @keeps(found) }
-  proved require ranking.are_best(matches, @allowed_beams(), @tree.value, @completes())
-
-  claim result == (old matches).filter(it => @survives_margin(it))
-
-  margin = @options.margin else return matches
-  most = costs.of_margin(margin)
-  (allowed, completes) = (@allowed_beams(), @completes())
-  if matches.is_empty() { return matches }
-
-  prove every it: Match {
-    (@keeps(it) and it.slips == 0) == ranking.is_candidate(it, allowed[..1], @tree.value, completes)
-  }
-
-  prove every it: Match {
-    @is_within_margin(it, max_slips: slip_limit)
-      == ranking.is_within_margin(it, most, allowed, @tree.value, completes)
-  }
-
-  prove every it: Match {
-    @is_within_margin(it, max_slips: 0)
-      == ranking.is_within_margin(it, most, allowed[..1], @tree.value, completes)
-  }
-
-  ranking.apply_margin(most, matches, allowed, @tree.value, completes)
-}
-
-fn Decoder.allowed_beams(self) -> [beams.Beam] { @stage_after(@steps.size).allowed(@steps.size) }
-
-// A finger that's lifted has reached the end of its word.
-fn Decoder.completes(self) -> Bool {
-  @options.completes_words and @steps.last()?.input is not some(:swipe(_))
-}
-
-fn Decoder.shown(self, found: Match) -> Suggestion {
-  proved require found.rank < @vocabulary.words.size, found.cost >= 0
-
-  Suggestion {
-    word: @vocabulary.words[found.rank].text,
-    score: costs.score(found.cost),
-    is_completion: found.is_completion,
-    slips: found.slips,
-  }
-}
-
 // Returns the numbers of the keys that were touched, as they're drawn and with no guessing.
 pub fn Decoder.literal_keys(self) -> List<Int> {
   claim never panics
@@ -511,101 +408,4 @@ fn Decoder.next_stage(self, take letter_costs: List<Cost?>) -> Stage {
 
   earlier = @stage_after(@steps.size - 1)
   @stage_after(@steps.size).advance(earlier, @tree.value, letter_costs, @options.beam_width)
-}
-
-pub spec fn Decoder.knows_only(self, words: [Word]) -> Bool {
-  @vocabulary.words.size <= words.size
-    and every word in @vocabulary.words { is_listed(word.text, words) }
-}
-
-// Whether `uncorrected` corrects nothing, and is otherwise the same as this one, with the same
-// inputs.
-pub spec fn Decoder.adds_corrections_to(self, uncorrected: Decoder) -> Bool {
-  uncorrected.options == Options { ..@options, max_slips: 0 }
-    and identical(@layout, uncorrected.layout)
-    and identical(@offsets, uncorrected.offsets)
-    and identical(@alphabet, uncorrected.alphabet)
-    and identical(@resting_keys, uncorrected.resting_keys)
-    and identical(@vocabulary, uncorrected.vocabulary)
-    and identical(@tree, uncorrected.tree)
-    and @start.beams[0] == uncorrected.start.beams[0]
-    and @steps.size == uncorrected.steps.size
-    and every at, step in @steps {
-      identical(step.input, uncorrected.steps[at].input)
-        and step.stage.beams[0] == uncorrected.steps[at].stage.beams[0]
-    }
-}
-
-// Whether `marginless` has no margin, and is otherwise the same as this one, with the same inputs.
-pub spec fn Decoder.adds_margin_to(self, marginless: Decoder) -> Bool {
-  identical(marginless, Decoder { ..self, options: Options { ..@options, margin: none } })
-}
-
-// Whether the beam has spelled a word, or begun one that may be completed, at this cost.
-spec fn Decoder.keeps(self, it: Match) -> Bool {
-  step = @steps.last() else return false
-  completes = @options.completes_words and step.input is :tap(_) | :press(_)
-  it.rank < @vocabulary.words.size
-    and it.cost >= 0
-    and 2 * it.slips <= @steps.size
-    and ranking.is_candidate(it, step.stage.beams, @tree.value, completes)
-}
-
-// Whether a match is within the margin, if there's one, of every word with up to this many slips.
-spec fn Decoder.is_within_margin(self, it: Match, max_slips: Int) -> Bool {
-  margin = @options.margin else return true
-  every other: Match {
-    if @keeps(other) and other.slips <= max_slips {
-      it.cost - other.cost <= costs.of_margin(margin)
-    }
-  }
-}
-
-// Whether a match could be offered with `max_slips` at 0.
-spec fn Decoder.allows_uncorrected(self, it: Match) -> Bool {
-  @keeps(it) and it.slips == 0 and @is_within_margin(it, max_slips: 0)
-}
-
-// Whether a match is within the margin, or its word would be with no corrections.
-spec fn Decoder.survives_margin(self, it: Match) -> Bool {
-  @is_within_margin(it, max_slips: slip_limit) or any uncorrected: Match {
-    uncorrected.rank == it.rank and @allows_uncorrected(uncorrected)
-  }
-}
-
-spec fn Decoder.is_offered(self, kept: Match, suggestions: [Suggestion]) -> Bool {
-  @keeps(kept)
-    and suggestions.any(
-      it => it.word == @vocabulary.words[kept.rank].text and it.score >= costs.score(kept.cost)
-    )
-}
-
-spec fn Decoder.is_shown_as(self, it: Match, suggestion: Suggestion) -> Bool {
-  it.rank < @vocabulary.words.size
-    and it.cost >= 0
-    and suggestion.word == @vocabulary.words[it.rank].text
-    and identical(suggestion.score, costs.score(it.cost))
-    and suggestion.is_completion == it.is_completion
-    and suggestion.slips == it.slips
-}
-
-// Whether any of the first `count` inputs is a swipe.
-spec fn has_swipe(steps: [Step], count: Int) -> Bool {
-  any at, step in steps { at < count and step.input is :swipe(_) }
-}
-
-spec fn begins_at(input: Input, touch: Point) -> Bool {
-  match input {
-    :tap(point) => identical(point, touch)
-    :press(_) => false
-    :swipe(path) => path.size > 0 and identical(path[0], touch)
-  }
-}
-
-spec fn is_finite(input: Input) -> Bool {
-  match input {
-    :tap(point) => point.is_finite()
-    :press(_) => true
-    :swipe(path) => path.size > 0 and path.all(point => point.is_finite())
-  }
 }
