@@ -308,46 +308,13 @@ pub fn Decoder.learned_keys(self) -> List<Key> {
 pub fn Decoder.suggestions(self, count: Size) -> List<Suggestion> {
   claim never panics
   claim result.size <= count
-  claim every suggestion in result { is_listed(suggestion.word, @vocabulary.words) }
-
-  // There are no more slips than were allowed, at most one for two inputs, and none with a swipe.
-  claim every suggestion in result {
-    suggestion.slips <= @options.max_slips and 2 * suggestion.slips <= @steps.size
-  }
-
-  claim if @steps.any(step => step.input is :swipe(_)) { result.all(it => it.slips == 0) }
-
-  // No word is offered twice.
-  claim every later in 0..result.size {
-    every earlier in 0..later { result[earlier].word != result[later].word }
-  }
-
-  // The best comes first.
-  claim every at in 1..result.size { result[at - 1].score >= result[at].score }
-
-  // Each one is a word that the beam keeps, scored by its fit and its weight. It's within any
-  // margin, or would be with no corrections.
-  claim every suggestion in result {
-    any kept: Match {
-      @keeps(kept) and @survives_margin(kept) and @is_shown_as(kept, suggestion)
-    }
-  }
-
-  // A word that the beam keeps, within any margin, is only left out if the list is full of words
-  // that score as well.
-  claim every kept: Match {
-    if @keeps(kept) and @is_within_margin(kept, max_slips: slip_limit) {
-      @is_offered(kept, result)
-        or (result.size == count and result.all(it => it.score >= costs.score(kept.cost)))
-    }
-  }
-
-  // A correction doesn't push a word out of the margin.
-  claim every uncorrected: Match {
-    if @allows_uncorrected(uncorrected) and count > @vocabulary.words.size {
-      @is_offered(uncorrected, result)
-    }
-  }
+  claim has_no_word_twice(result)
+  claim has_best_first(result)
+  claim every it in result { is_listed(it.word, @vocabulary.words) }
+  claim every it in result { @allows_slips(it.slips) }
+  claim every it in result { @may_offer(it) }
+  claim @misses_no_better_word(result, count)
+  claim if count > @vocabulary.words.size { @misses_no_uncorrected_word(result) }
 
   // The margin only filters the list that there would be without it.
   claim identical(
@@ -355,28 +322,8 @@ pub fn Decoder.suggestions(self, count: Size) -> List<Suggestion> {
     @best_matches(count).filter(it => @survives_margin(it)).map(it => @shown(it)),
   )
 
-  spec all = @best_matches(count)
   matches = @apply_margin(@best_matches(count))
-  prove every found in matches { @keeps(found) and @survives_margin(found) }
-  prove every found in all {
-    if @survives_margin(found) { matches.has(found) }
-  }
-
-  prove every kept: Match {
-    if @keeps(kept) and @is_within_margin(kept, max_slips: slip_limit) {
-      ranking.has_word(matches, kept)
-        or (matches.size == count and ranking.come_before(matches, kept))
-    }
-  }
-
-  prove every found in matches {
-    every other: Match {
-      if found.cost <= other.cost { costs.score(found.cost) >= costs.score(other.cost) }
-    }
-  } by {
-    costs.cheaper_scores_higher(found.cost, other.cost)
-  }
-
+  proof survivors_are_best(self, count, matches)
   matches.map(found => @shown(found))
 }
 

@@ -30,7 +30,50 @@ pub spec fn Decoder.adds_margin_to(self, marginless: Decoder) -> Bool {
   identical(marginless, Decoder { ..self, options: Options { ..@options, margin: none } })
 }
 
-// Whether the beam has spelled a word, or begun one that may be completed, at this cost.
+spec fn has_no_word_twice(offered: [Suggestion]) -> Bool {
+  every later in 0..offered.size {
+    every earlier in 0..later { offered[earlier].word != offered[later].word }
+  }
+}
+
+spec fn has_best_first(offered: [Suggestion]) -> Bool {
+  every at in 1..offered.size { offered[at - 1].score >= offered[at].score }
+}
+
+// There are no more slips than were allowed, at most one for two inputs, and none with a swipe.
+spec fn Decoder.allows_slips(self, slip_count: Int) -> Bool {
+  slip_count <= @options.max_slips
+    and 2 * slip_count <= @steps.size
+    and (slip_count == 0 or not @steps.any(step => step.input is :swipe(_)))
+}
+
+// Whether it's a word that the beam keeps and the margin leaves, scored by its fit and its weight.
+spec fn Decoder.may_offer(self, suggestion: Suggestion) -> Bool {
+  any kept: Match {
+    @keeps(kept) and @survives_margin(kept) and @is_shown_as(kept, suggestion)
+  }
+}
+
+// A word that the beam keeps, within any margin, is only left out if the list is full of words that
+// score as well.
+spec fn Decoder.misses_no_better_word(self, offered: [Suggestion], count: Int) -> Bool {
+  every kept: Match {
+    if @keeps(kept) and @is_within_margin(kept, max_slips: slip_limit) {
+      @is_offered(kept, offered)
+        or (offered.size == count and offered.all(it => it.score >= costs.score(kept.cost)))
+    }
+  }
+}
+
+// A correction doesn't push a word out of the margin.
+spec fn Decoder.misses_no_uncorrected_word(self, offered: [Suggestion]) -> Bool {
+  every it: Match {
+    if @allows_uncorrected(it) { @is_offered(it, offered) }
+  }
+}
+
+// Whether the beam has spelled a word, or begun one that may be completed, at this cost and with
+// two inputs for each slip.
 spec fn Decoder.keeps(self, it: Match) -> Bool {
   step = @steps.last() else return false
   completes = @options.completes_words and step.input is :tap(_) | :press(_)

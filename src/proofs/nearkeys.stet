@@ -1,6 +1,37 @@
-// How two decoders' suggestions compare, for the laws in proved.stet.
+// Lemmas for `Decoder.suggestions`, and for the laws in proved.stet that compare two decoders.
 
 part of nearkeys
+
+// What the margin leaves of the best matches are the best within it, and scores keep their order.
+proof fn survivors_are_best(decoder: Decoder, count: Size, matches: [Match]) {
+  require matches == decoder.best_matches(count).filter(it => decoder.survives_margin(it))
+
+  claim every found in matches { decoder.keeps(found) and decoder.survives_margin(found) }
+  claim every kept: Match {
+    if decoder.keeps(kept) and decoder.is_within_margin(kept, max_slips: slip_limit) {
+      ranking.has_word(matches, kept)
+        or (matches.size == count and ranking.come_before(matches, kept))
+    }
+  }
+
+  claim every found in matches {
+    every other: Match {
+      if found.cost <= other.cost { costs.score(found.cost) >= costs.score(other.cost) }
+    }
+  } by {
+    costs.cheaper_scores_higher(found.cost, other.cost)
+  }
+
+  claim every it: Match {
+    if decoder.allows_uncorrected(it) and count > decoder.vocabulary.words.size {
+      ranking.has_word(matches, it)
+    }
+  }
+
+  prove every found in decoder.best_matches(count) {
+    if decoder.survives_margin(found) { matches.has(found) }
+  }
+}
 
 // Each word that `uncorrected` offers survives the other decoder's margin.
 pub proof fn plain_words_are_spared(
