@@ -1,6 +1,6 @@
 // Measures how often a decoder finds the word that was meant.
 
-import nearkeys { Decoder, Key, Layout, Point, Word }
+import nearkeys { Decoder, Layout, Point, Word }
 import random
 
 pub fn qwerty(key_width: F64 = 32.0, key_height: F64 = 48.0) -> Layout {
@@ -9,19 +9,6 @@ pub fn qwerty(key_width: F64 = 32.0, key_height: F64 = 48.0) -> Layout {
     key_width,
     key_height,
   )
-}
-
-pub const symbols = `1234567890!@#$%^&*()-_=+[]{`
-
-// Adds a row of keys above a layout, one for each of the symbols.
-pub fn with_symbols(layout: Layout, width: F64, height: F64) -> Layout {
-  var keys = copy layout.keys
-  for column, symbol in symbols.char_list() {
-    center = Point { x: (F64(column) + 0.5) * width, y: -height / 2.0 }
-    keys.push(Key { letters: "{symbol}", center, width, height })
-  }
-
-  Layout(keys)
 }
 
 pub fn keypad() -> Layout {
@@ -45,11 +32,6 @@ pub fn invented_words(count: Size) -> List<Word> {
 
   ranked = texts.keys()
   List.filled_by(count, rank => Word { text: ranked[rank], weight: 1.0 / F64(rank + 1) })
-}
-
-// The 300 heaviest words that have four letters or more, of a list that has its heaviest first.
-pub fn common(words: [Word]) -> List<Text> {
-  words.filter(word => word.text.size >= 4).first_items(300).map(word => copy word.text)
 }
 
 // Draws words as often as their weights say.

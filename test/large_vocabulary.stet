@@ -4,12 +4,19 @@
 import nearkeys { Decoder, Options, Point, Word }
 import random
 import /bench/trials
-import /bench/typist { Slip, Typist, circle, sideways, slowed, trembled }
+import /bench/typist { Slip, Typist }
+import /tests/helpers/paths { circle, sideways, slowed, trembled }
+import /tests/helpers/symbol_keys { symbols, with_symbols }
 
 data Unmet { expectation: Text }
 
 fn demand(expectation: Str, holds: Bool) {
   if not holds { fail Unmet { expectation } }
+}
+
+// The 300 heaviest words that have four letters or more, of a list that has its heaviest first.
+fn common(words: [Word]) -> List<Text> {
+  words.filter(word => word.text.size >= 4).first_items(300).map(word => copy word.text)
 }
 
 fn correct_slips(words: [Word]) {
@@ -74,11 +81,11 @@ fn leave_out_hopeless_words(words: [Word]) {
 
 fn swipe_below_small_keys(words: [Word]) {
   layout = trials.qwerty(20.0, 30.0)
-  rare = trials.symbols.char_list().map(symbol => Word { text: "a{symbol}", weight: 0.000001 })
-  crowded = Decoder(trials.with_symbols(layout, 7.0, 10.0), words + rare)
+  rare = symbols.char_list().map(symbol => Word { text: "a{symbol}", weight: 0.000001 })
+  crowded = Decoder(with_symbols(layout, 7.0, 10.0), words + rare)
   firsts = [Decoder(layout, words), crowded].map(fresh => {
     var steady = Typist { rng: random.new(3), spread: 0.35 }
-    tally = trials.run(copy fresh, trials.common(words), learns: false, (edit decoder, text) => {
+    tally = trials.run(copy fresh, common(words), learns: false, (edit decoder, text) => {
       decoder.swipe(steady.swipe(layout, text))
     })
 
@@ -110,7 +117,7 @@ fn swipe_with_trembling(words: [Word]) {
     (0, circle(6.0), 12, 290),
   ]
   for (only_at, moves, times, goal) in tremors {
-    tally = trials.run(copy fresh, trials.common(words), learns: false, (edit typing, text) => {
+    tally = trials.run(copy fresh, common(words), learns: false, (edit typing, text) => {
       typing.swipe(trembled(perfect.taps(layout, text), only_at, moves, times))
     })
 

@@ -1,8 +1,8 @@
 // Which keys type a straight, a curly and a Ukrainian apostrophe.
 
 import nearkeys { Decoder, Layout, Point, Suggestion }
-import ./fixtures { even, offered, press_out, tap_out, weighted }
-import ./markings { Attempt, expect_alike, expect_typed_by }
+import ./helpers/fixtures { even, offered, press_out, tap_out, weighted }
+import ./helpers/marking_checks { Attempt, expect_alike, expect_typed_by }
 
 fn english_with(apostrophes: Str) -> Decoder {
   rows = ["q w e r t y u i o p", "a s d f g h j k l {apostrophes}", "z x c v b n m"]

@@ -1,7 +1,7 @@
 // What a narrow beam mustn't lose, next to one that drops nothing.
 
 import nearkeys { Decoder, Layout, Options, Point, Word }
-import ./fixtures { offered, tap_out }
+import ./helpers/fixtures { offered, tap_out }
 
 type Letter = a | b | c | d
 type Quarters = Int where 0 <= it <= 8

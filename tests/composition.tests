@@ -2,8 +2,8 @@
 
 import nearkeys { Decoder, Layout, Offset, Options, Point, Suggestion }
 import unicode
-import ./fixtures { even, offered }
-import ./markings { Attempt, KeyNumber, expect_alike }
+import ./helpers/fixtures { even, offered }
+import ./helpers/marking_checks { Attempt, KeyNumber, expect_alike }
 
 test "what I tapped teaches as much on Turkish capitals whose İ is taken apart" {
   options = Options { max_slips: each(0, 1) }

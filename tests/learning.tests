@@ -1,6 +1,6 @@
 import json
 import nearkeys { Decoder, Layout, Offset, Point, WrongKeyCount }
-import ./fixtures { centers, even, key_of, offered, press_out, qwerty, tap_out }
+import ./helpers/fixtures { centers, even, key_of, offered, press_out, qwerty, tap_out }
 
 fn practice(edit decoder: Decoder, word: Str, right: F64, down: F64) {
   for _ in 0..100 {

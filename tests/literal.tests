@@ -1,7 +1,7 @@
 // The literal reading follows the keys as they're drawn and marked.
 
 import nearkeys { Decoder, Layout, Offset, Point }
-import ./fixtures { even }
+import ./helpers/fixtures { even }
 
 fn at(x: F64) -> Point { Point { x, y: 0.5 } }
 

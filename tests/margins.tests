@@ -1,5 +1,5 @@
 import nearkeys { Decoder, Layout, Margin, Options, Suggestion, Word }
-import ./fixtures { centers, even, offered, press_out, scores, tap_out, weighted }
+import ./helpers/fixtures { centers, even, offered, press_out, scores, tap_out, weighted }
 
 fn decoder_for(words: [Word], options: Options) -> Decoder {
   rows = ["q w e r t y u i o p", "a s d f g h j k l", "z x c v b n m"]

@@ -1,7 +1,7 @@
 // Gives the decoder any floats and any text, and checks its rules after each call.
 
 import nearkeys { Decoder, Key, Layout, Offset, Options, Point, Word }
-import ./fixtures { even, qwerty }
+import ./helpers/fixtures { even, qwerty }
 
 type Action = tap(Point) | press(i8) | swipe(List<Point>) | undo | confirm(Text) | confirm_literal
 type Narrow = Int where 1 <= it <= 4

@@ -1,5 +1,5 @@
 import nearkeys { Decoder, Layout, Options }
-import ./fixtures { even, keypad, offered, press_out, tap_out, weighted }
+import ./helpers/fixtures { even, keypad, offered, press_out, tap_out, weighted }
 
 test "presses give just the words that are on those keys, by weight" {
   words = weighted([("gone", 2.0), ("good", 9.0), ("home", 5.0), ("food", 99.0), ("goods", 9.0)])

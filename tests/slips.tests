@@ -1,5 +1,5 @@
 import nearkeys { Decoder, Key, Layout, Offset, Options, Point, Slips, Suggestion, Word }
-import ./fixtures { centers, even, press_out, tap_out, weighted }
+import ./helpers/fixtures { centers, even, press_out, tap_out, weighted }
 
 fn correcting(words: [Word], options: Options = Options { max_slips: 1 }) -> Decoder {
   rows = ["q w e r t y u i o p", "a s d f g h j k l", "z x c v b n m"]

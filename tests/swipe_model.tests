@@ -1,7 +1,7 @@
 // Compares swipes with a model that tries every way to match every word's letters with the path.
 
 import nearkeys { Decoder, Layout, Point, Word }
-import /bench/typist { slowed }
+import ./helpers/paths { slowed }
 
 // Keys of 1 by 1, in two rows. a and b share a key, and b is on two.
 const keys: List<(Text, Point)> = [

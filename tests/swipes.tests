@@ -1,6 +1,8 @@
 import nearkeys { Decoder, Layout, Options, Point, Suggestion }
-import /bench/typist { slowed }
-import ./fixtures { centers, even, key_of, keypad, offered, press_out, qwerty, tap_out, weighted }
+import ./helpers/paths { slowed }
+import ./helpers/fixtures {
+  centers, even, key_of, keypad, offered, press_out, qwerty, tap_out, weighted,
+}
 
 // Swipes in straight lines between the letters' keys.
 fn swipe_out(edit decoder: Decoder, letters: Str) {

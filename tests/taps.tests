@@ -1,5 +1,5 @@
 import nearkeys { Decoder, Layout, Options, Point, Suggestion }
-import ./fixtures { even, offered, press_out, qwerty, tap_out, weighted }
+import ./helpers/fixtures { even, offered, press_out, qwerty, tap_out, weighted }
 
 test "nothing is suggested before the first tap" {
   decoder = Decoder(qwerty(), even("a cat"))

@@ -2,8 +2,8 @@
 
 import nearkeys { Decoder, Key, Layout, Options, Point }
 import /bench/trials
-import /bench/typist { circle, sideways, slowed, trembled }
-import ./fixtures { centers, even, offered, qwerty, scores }
+import ./helpers/paths { circle, sideways, slowed, trembled }
+import ./helpers/fixtures { centers, even, offered, qwerty, scores }
 
 // Two rows, with an apostrophe and one much larger key.
 fn keyboard() -> Layout {

@@ -1,8 +1,8 @@
 // Which keys type the dotted and the dotless i.
 
 import nearkeys { Decoder, Layout, Suggestion, Word }
-import ./fixtures { even, offered, press_out, qwerty, tap_out }
-import ./markings { Attempt, expect_alike, expect_typed_by }
+import ./helpers/fixtures { even, offered, press_out, qwerty, tap_out }
+import ./helpers/marking_checks { Attempt, expect_alike, expect_typed_by }
 
 const small: List<Str> = ["q w e r t y u ı o p ğ ü", "a s d f g h j k l ş i", "z x c v b n m ö ç"]
 

@@ -1,5 +1,5 @@
 import nearkeys { Decoder, Options }
-import ./fixtures { centers, even, offered, press_out, qwerty, tap_out }
+import ./helpers/fixtures { centers, even, offered, press_out, qwerty, tap_out }
 
 test "undoing a tap brings back the words that it pushed out of the beam" {
   var decoder = Decoder(qwerty(), even("cat cut cot vat"), Options { beam_width: 2 })

@@ -1,9 +1,10 @@
 // Keys for digits and punctuation mustn't change a swipe that doesn't need them.
 
 import nearkeys { Decoder, Key, Layout, Offset, Options, Point, Suggestion }
-import /bench/trials { qwerty, with_symbols }
-import /bench/typist { sideways, trembled }
-import ./fixtures { centers, even }
+import /bench/trials { qwerty }
+import ./helpers/symbol_keys { with_symbols }
+import ./helpers/paths { sideways, trembled }
+import ./helpers/fixtures { centers, even }
 
 test "a row of small or large symbol keys leaves a swipe's scores alone" {
   letters = qwerty(20.0, 30.0)

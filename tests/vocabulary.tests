@@ -1,7 +1,7 @@
 // The caller's list decides which words are offered, and how much each one weighs.
 
 import nearkeys { Decoder, Layout, Point }
-import ./fixtures { even, offered, press_out, scores, weighted }
+import ./helpers/fixtures { even, offered, press_out, scores, weighted }
 
 // On the README's keyboard, these land on v, just beside c, and then on a and t.
 const taps = [Point { x: 93.0, y: 74.0 }, Point { x: 22.0, y: 47.0 }, Point { x: 88.0, y: 12.0 }]

@@ -1,4 +1,5 @@
-// Checks of what a keyboard's markings decide, and of what they mustn't.
+// Checks of what a keyboard's markings decide, and of what they mustn't. The tests of apostrophes,
+// Turkish letters and composed accents call them.
 
 import nearkeys { Decoder, Layout, Options, Point, Suggestion, Word }
 import unicode

@@ -1,4 +1,4 @@
-// Compares the decoder with a model that scores every word, with no tree and no beam.
+// Compares taps and presses with a model that scores every word, with no tree and no beam.
 
 import nearkeys { Decoder, Layout, Options, Point, Suggestion, Word }
 
