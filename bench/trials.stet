@@ -3,17 +3,15 @@
 import nearkeys { Decoder, Layout, Point, Word }
 import random
 
+// The tests' keyboards have these rows too.
+pub const qwerty_rows: List<Str> = ["q w e r t y u i o p", "a s d f g h j k l", "z x c v b n m"]
+pub const keypad_rows: List<Str> = ["abc def", "ghi jkl mno", "pqrs tuv wxyz"]
+
 pub fn qwerty(key_width: F64 = 32.0, key_height: F64 = 48.0) -> Layout {
-  Layout.of_rows(
-    ["q w e r t y u i o p", "a s d f g h j k l", "z x c v b n m"],
-    key_width,
-    key_height,
-  )
+  Layout.of_rows(qwerty_rows, key_width, key_height)
 }
 
-pub fn keypad() -> Layout {
-  Layout.of_rows(["abc def", "ghi jkl mno", "pqrs tuv wxyz"], 1.0, 1.0)
-}
+pub fn keypad() -> Layout { Layout.of_rows(keypad_rows, 1.0, 1.0) }
 
 // Makes up words of alternating consonants and vowels, whose weights follow Zipf's law.
 pub fn invented_words(count: Size) -> List<Word> {

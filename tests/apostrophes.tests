@@ -1,11 +1,12 @@
 // Which keys type a straight, a curly and a Ukrainian apostrophe.
 
 import nearkeys { Decoder, Layout, Point, Suggestion }
+import /bench/trials { qwerty_rows }
 import ./helpers/fixtures { even, offered, press_out, tap_out, weighted }
 import ./helpers/marking_checks { Attempt, expect_alike, expect_typed_by }
 
 fn english_with(apostrophes: Str) -> Decoder {
-  rows = ["q w e r t y u i o p", "a s d f g h j k l {apostrophes}", "z x c v b n m"]
+  rows = [qwerty_rows[0], "{qwerty_rows[1]} {apostrophes}", qwerty_rows[2]]
   Decoder(Layout.of_rows(rows, 20.0, 30.0), weighted([("don't", 100.0), ("donut", 1.0)]))
 }
 

@@ -2,7 +2,7 @@
 
 import nearkeys { Decoder, Layout, Offset, Options, Point, Suggestion }
 import unicode
-import ./helpers/fixtures { even, offered }
+import ./helpers/fixtures { even, finished, offered }
 import ./helpers/marking_checks { Attempt, KeyNumber, expect_alike }
 
 test "what I tapped teaches as much on Turkish capitals whose İ is taken apart" {
@@ -49,21 +49,21 @@ test "a keyboard offers and learns the same, whether its letters are composed or
   }
 }
 
-fn pressed(take decoder: Decoder, keys: [Int]) -> List<Suggestion> {
+fn offers_for_keys(take decoder: Decoder, keys: [Int]) -> List<Suggestion> {
   for key in keys { decoder.press(key) }
   decoder.suggestions(9)
 }
 
-fn only(word: Str) -> List<Suggestion> { [Suggestion { word, score: 0.0, is_completion: false }] }
+fn only(word: Str) -> List<Suggestion> { [finished(word, 0.0, 0)] }
 
 test "a key for the Hindi ड़ types that letter, and neither ड nor the dot" {
   (key, letter) = (each("\u{95c}", "ड\u{93c}"), each("\u{95c}", "ड\u{93c}"))
   (boy, without_dot, little) = ("ल{letter}का", "लडका", "ज\u{93c}रा")
   layout = Layout.of_rows(["ल {key} क ा ड ज र"], 20.0, 30.0)
   var decoder = Decoder(layout, even("{boy} {without_dot} {little}"))
-  expect pressed(decoder, [0, 1, 2, 3]) == only(boy)
-  expect pressed(decoder, [0, 4, 2, 3]) == only(without_dot)
-  expect pressed(decoder, [5, 6, 3]) == only(little)
+  expect offers_for_keys(decoder, [0, 1, 2, 3]) == only(boy)
+  expect offers_for_keys(decoder, [0, 4, 2, 3]) == only(without_dot)
+  expect offers_for_keys(decoder, [5, 6, 3]) == only(little)
 
   for tapped in layout.keys[..4] { decoder.tap(tapped.center) }
   expect decoder.confirm(boy) == 4
@@ -73,16 +73,16 @@ test "a key for the Hindi ड़ types that letter, and neither ड nor the dot"
 test "the Bengali য় and the Punjabi ਸ਼ each take one press" {
   bengali = each("হ\u{9df}\u{9c7}ছে", "হয\u{9bc}\u{9c7}ছে")
   layout = Layout.of_rows(["হ \u{9df} \u{9c7} ছ"], 20.0, 30.0)
-  expect pressed(Decoder(layout, even(bengali)), [0, 1, 2, 3, 2]) == only(bengali)
+  expect offers_for_keys(Decoder(layout, even(bengali)), [0, 1, 2, 3, 2]) == only(bengali)
 
   punjabi = each("\u{a36}", "ਸ\u{a3c}") + "ਹਿਰ"
   other = Layout.of_rows(["\u{a36} ਹ \u{0a3f} ਰ"], 20.0, 30.0)
-  expect pressed(Decoder(other, even(punjabi)), [0, 1, 2, 3]) == only(punjabi)
+  expect offers_for_keys(Decoder(other, even(punjabi)), [0, 1, 2, 3]) == only(punjabi)
 }
 
 test "a key for the Arabic لا types one of its two letters at a time" {
   var decoder = Decoder(Layout.of_rows(["س لا م"], 20.0, 30.0), even("سلام"))
-  expect pressed(decoder, [0, 1, 1, 2]) == only("سلام")
+  expect offers_for_keys(decoder, [0, 1, 1, 2]) == only("سلام")
 
   for key in [0, 1, 2] { decoder.press(key) }
   expect decoder.suggestions(9) == [] and decoder.literal() == "سلم"
@@ -139,13 +139,13 @@ test "a key that lists marks types each of them, even if two could be one charac
   (letter, marks) = each(("x", "\u{308}\u{301}\u{300}"), ("ཀ", "\u{f72}\u{f7a}\u{f71}"))
   words = marks.char_list().map(mark => "{letter}{mark}")
   decoder = Decoder(Layout.of_rows(["{letter} {marks}"], 20.0, 30.0), even(words.join(" ")))
-  expect pressed(decoder, [0, 1]).map(it => it.word) == words.sorted()
+  expect offers_for_keys(decoder, [0, 1]).map(it => it.word) == words.sorted()
 }
 
 test "a letter with no key of its own is typed by its parts, in Unicode's order" {
   decoder =
     Decoder(Layout.of_rows(["ש \u{5b8} \u{5c1} \u{fb2b}"], 20.0, 30.0), even("\u{fb2a}\u{5b8}"))
-  expect pressed(decoder, [0, 1, 2]) == only("\u{fb2a}\u{5b8}")
+  expect offers_for_keys(decoder, [0, 1, 2]) == only("\u{fb2a}\u{5b8}")
 }
 
 test "a key that's shared by such letters reads as the first, however it's written" {

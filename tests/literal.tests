@@ -1,6 +1,7 @@
 // The literal reading follows the keys as they're drawn and marked.
 
 import nearkeys { Decoder, Layout, Offset, Point }
+import /bench/trials { qwerty_rows }
 import ./helpers/fixtures { even }
 
 fn at(x: F64) -> Point { Point { x, y: 0.5 } }
@@ -36,7 +37,7 @@ test "taps and swipes read the keys as drawn, whatever has been learned" {
 }
 
 test "a swipe along the line between two rows reads as the upper one" {
-  rows = ["q w e r t y u i o p", "a s d f g h j k l ñ"]
+  rows = [qwerty_rows[0], "{qwerty_rows[1]} ñ"]
   var decoder = Decoder(Layout.of_rows(rows, 20.0, 30.0), [])
   decoder.swipe([Point { x: 10.0, y: 30.0 }, Point { x: 190.0, y: 30.0 }])
   expect decoder.literal() == "qwertyuiop"

@@ -1,6 +1,6 @@
 // What correcting and a margin mustn't do, with any input and with a beam that's too narrow.
 
-import nearkeys { Decoder, Layout, Offset, Options, Point, Slips, Word }
+import nearkeys { Decoder, Layout, Offset, Options, Point, Word }
 
 type Letter = a | b | c | d
 type Quarters = Int where 0 <= it <= 8

@@ -1,10 +1,9 @@
 import nearkeys { Decoder, Key, Layout, Offset, Options, Point, Slips, Suggestion, Word }
-import ./helpers/fixtures { centers, even, press_out, tap_out, weighted }
-
-fn correcting(words: [Word], options: Options = Options { max_slips: 1 }) -> Decoder {
-  rows = ["q w e r t y u i o p", "a s d f g h j k l", "z x c v b n m"]
-  Decoder(Layout.of_rows(rows, 20.0, 30.0), words, options)
+import ./helpers/fixtures {
+  centers, even, finished, letter_keypad, press_out, readme_decoder, started, tap_out, weighted,
 }
+
+fn correcting(words: [Word]) -> Decoder { readme_decoder(words, Options { max_slips: 1 }) }
 
 fn tapped(take decoder: Decoder, letters: Str) -> List<Suggestion> {
   tap_out(edit decoder, letters)
@@ -16,14 +15,6 @@ fn pressed(take decoder: Decoder, letters: Str) -> List<Suggestion> {
   decoder.suggestions(9)
 }
 
-fn finished(word: Str, score: F64, slips: Slips) -> Suggestion {
-  Suggestion { word, score, is_completion: false, slips }
-}
-
-fn started(word: Str, score: F64, slips: Slips) -> Suggestion {
-  Suggestion { word, score, is_completion: true, slips }
-}
-
 test "a missed, an extra or a swapped input is corrected, but not in the literal reading" {
   typed = each("huse", "ouse", "hoouse", "houser", "xhouse", "hosue", "ohuse", "houes")
   var decoder = correcting(even("house"))
@@ -33,7 +24,7 @@ test "a missed, an extra or a swapped input is corrected, but not in the literal
 }
 
 test "nothing is corrected unless that's asked for" {
-  decoder = correcting(even("house"), each(Options {}, Options { max_slips: 0 }))
+  decoder = readme_decoder(even("house"), each(Options {}, Options { max_slips: 0 }))
   expect tapped(decoder, "hoouse") == []
   expect tapped(decoder, "hosue") == [finished("house", -20.0, 0)]
 }
@@ -46,12 +37,12 @@ test "a started word may have a slip, and a last letter is missed if words aren'
   expect pressed(correcting(even("house")), "hous") == [started("house", -4.0, 0)]
   expect pressed(correcting(even("house")), "hus") == [started("house", -11.0, 1)]
 
-  whole = correcting(even("house"), Options { max_slips: 1, completes_words: false })
+  whole = readme_decoder(even("house"), Options { max_slips: 1, completes_words: false })
   expect pressed(whole, "hous") == [finished("house", -7.0, 1)]
 }
 
 test "it takes two inputs to allow each slip" {
-  decoder = correcting(even("house"), Options { max_slips: 2 })
+  decoder = readme_decoder(even("house"), Options { max_slips: 2 })
   expect pressed(decoder, "o") == []
   expect pressed(decoder, "ou") == [started("house", -11.0, 1)]
   expect pressed(decoder, "hxx") == []
@@ -59,7 +50,7 @@ test "it takes two inputs to allow each slip" {
 }
 
 test "two slips are only corrected if two are allowed" {
-  two = correcting(even("house"), Options { max_slips: 2 })
+  two = readme_decoder(even("house"), Options { max_slips: 2 })
   expect tapped(two, "hoousse") == [finished("house", -14.0, 2)]
   expect tapped(correcting(even("house")), "hoousse") == []
 }
@@ -72,8 +63,7 @@ test "a correction comes first if its word is heavy enough" {
 }
 
 test "a press of the wrong key is a slip" {
-  phone = Layout.of_rows(["abc def", "ghi jkl mno", "pqrs tuv wxyz"], 20.0, 30.0)
-  var decoder = Decoder(phone, even("good home hello"), Options { max_slips: 1 })
+  var decoder = Decoder(letter_keypad(), even("good home hello"), Options { max_slips: 1 })
   press_out(edit decoder, "gmpd")
   expect decoder.suggestions(9) == [finished("good", -7.0, 1), finished("home", -7.0, 1)]
   expect decoder.literal() == "gmpd"
@@ -103,7 +93,7 @@ test "a swipe ends the corrections, and undoing it brings them back" {
 
 test "corrections don't crowd out what was really typed" {
   words = weighted([("from", 1_000_000.0), ("form", 1.0)])
-  decoder = correcting(words, Options { beam_width: 1, max_slips: each(0, 1, 2) })
+  decoder = readme_decoder(words, Options { beam_width: 1, max_slips: each(0, 1, 2) })
   expect pressed(decoder, "form").has(finished("form", -13.816, 0))
 }
 
@@ -127,7 +117,7 @@ test "a corrected word teaches nothing, but its literal reading and a word with 
 }
 
 test "the same taps are a started word, and teach, if nothing is corrected" {
-  var decoder = correcting(even("water"), Options {})
+  var decoder = readme_decoder(even("water"))
   expect lesson(decoder, "watr", "water") == 3
 
   tap_out(edit decoder, "watr", right: 2.0)
@@ -136,7 +126,7 @@ test "the same taps are a started word, and teach, if nothing is corrected" {
 
 test "a word with a slip teaches nothing even if it isn't in the list, or the beam dropped it" {
   words = even(each("wat watt", "wat watt water"))
-  decoder = correcting(words, Options { beam_width: 1, completes_words: false, max_slips: 1 })
+  decoder = readme_decoder(words, Options { beam_width: 1, completes_words: false, max_slips: 1 })
   expect tapped(decoder, "watr").all(it => it.word != "water")
   expect lesson(decoder, "watr", "water") == 0
 }
@@ -145,7 +135,7 @@ test "a word whose best reading has no slip teaches, even if the beam only kept 
   // "water" is best read as started, with a near miss of e, but "watr" takes the one place for
   // that.
   words = weighted([("water", 1.0), ("watr", 1.0)])
-  var decoder = correcting(words, Options { beam_width: 1, max_slips: 1 })
+  var decoder = readme_decoder(words, Options { beam_width: 1, max_slips: 1 })
   tap_out(edit decoder, "watr", right: -2.0)
   expect decoder.suggestions(9).any(it => it.word == "water" and it.slips == 1)
   expect decoder.confirm("water") == 4

@@ -1,8 +1,8 @@
 import nearkeys { Decoder, Layout, Options, Point, Suggestion }
-import ./helpers/paths { slowed }
 import ./helpers/fixtures {
   centers, even, key_of, keypad, offered, press_out, qwerty, tap_out, weighted,
 }
+import ./helpers/paths { slowed }
 
 // Swipes in straight lines between the letters' keys.
 fn swipe_out(edit decoder: Decoder, letters: Str) {

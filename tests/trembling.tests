@@ -1,9 +1,8 @@
 // A finger that trembles inside a key still swipes its word.
 
 import nearkeys { Decoder, Key, Layout, Options, Point }
-import /bench/trials
+import ./helpers/fixtures { centers, even, offered, qwerty, readme_decoder, scores }
 import ./helpers/paths { circle, sideways, slowed, trembled }
-import ./helpers/fixtures { centers, even, offered, qwerty, scores }
 
 // Two rows, with an apostrophe and one much larger key.
 fn keyboard() -> Layout {
@@ -59,7 +58,7 @@ test "trembling on a key that's only passed, or across the edge of two, changes 
 
 // The whole swipe is a tremor across the edge between w and e.
 fn trembling_between_w_and_e() -> Decoder {
-  var decoder = Decoder(trials.qwerty(20.0, 30.0), even("w e wewewe"))
+  var decoder = readme_decoder(even("w e wewewe"))
   decoder.swipe([36.0, 44.0, 36.0, 44.0, 36.0, 44.0].map(x => Point { x, y: 15.0 }))
   decoder
 }

@@ -1,6 +1,7 @@
 // Which keys type the dotted and the dotless i.
 
 import nearkeys { Decoder, Layout, Suggestion, Word }
+import /bench/trials { qwerty_rows }
 import ./helpers/fixtures { even, offered, press_out, qwerty, tap_out }
 import ./helpers/marking_checks { Attempt, expect_alike, expect_typed_by }
 
@@ -12,7 +13,7 @@ const capitals: List<Str> = [
   "Z X C V B N M Ö Ç",
 ]
 
-fn decoder_for(rows: [Str]) -> Decoder {
+fn turkish_words_on(rows: [Str]) -> Decoder {
   Decoder(Layout.of_rows(rows, 20.0, 30.0), even("bir kir kır Irak İzmir millî"))
 }
 
@@ -25,14 +26,14 @@ test "Turkish capitals offer just their own word, and read as they're marked" {
     ("İZMİR", "İzmir"),
     ("MİLLİ", "millî"),
   )
-  var decoder = decoder_for(capitals)
+  var decoder = turkish_words_on(capitals)
   press_out(edit decoder, typed)
   expect decoder.suggestions(9) == [Suggestion { word, score: 0.0, is_completion: false }]
   expect decoder.literal() == typed
 }
 
 test "a tap on İ is scored and learned from as i" {
-  var decoder = decoder_for(capitals)
+  var decoder = turkish_words_on(capitals)
   tap_out(edit decoder, "BİR", right: 2.0)
   expect offered(decoder, 3) == ["bir", "kir", "kır"]
   expect decoder.suggestions(3).map(it => it.score) == [-0.093, -10.062, -20.031]
@@ -41,18 +42,16 @@ test "a tap on İ is scored and learned from as i" {
 
 test "small Turkish letters type their own capitals" {
   (typed, expected) = each(("ırak", "Irak"), ("izmir", "İzmir"), ("irak", ""))
-  var decoder = decoder_for(small)
+  var decoder = turkish_words_on(small)
   press_out(edit decoder, typed)
   expect offered(decoder, 9).join(" ") == expected
 }
 
 test "an English i types all four letters" {
   (typed, expected) = each(("kir", "kir kır"), ("irak", "Irak"), ("izmir", "İzmir"))
-  (rows, keys) = each(
-    (["q w e r t y u i o p", "a s d f g h j k l", "z x c v b n m"], "{typed}"),
-    (["Q W E R T Y U I O P", "A S D F G H J K L", "Z X C V B N M"], typed.upper_ascii()),
-  )
-  var decoder = decoder_for(rows)
+  upper = qwerty_rows.map(row => row.upper_ascii())
+  (rows, keys) = each((qwerty_rows, "{typed}"), (upper.map(row => row[..]), typed.upper_ascii()))
+  var decoder = turkish_words_on(rows)
   press_out(edit decoder, keys)
   expect offered(decoder, 9).join(" ") == expected
 }

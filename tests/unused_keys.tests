@@ -1,13 +1,12 @@
 // Keys for digits and punctuation mustn't change a swipe that doesn't need them.
 
 import nearkeys { Decoder, Key, Layout, Offset, Options, Point, Suggestion }
-import /bench/trials { qwerty }
-import ./helpers/symbol_keys { with_symbols }
+import ./helpers/fixtures { centers, even, readme_keyboard }
 import ./helpers/paths { sideways, trembled }
-import ./helpers/fixtures { centers, even }
+import ./helpers/symbol_keys { with_symbols }
 
 test "a row of small or large symbol keys leaves a swipe's scores alone" {
-  letters = qwerty(20.0, 30.0)
+  letters = readme_keyboard()
   (width, height) = each((7.0, 10.0), (40.0, 60.0))
   offers = [letters, with_symbols(letters, width, height)].map(layout => {
     var decoder = Decoder(layout, even("cat car cap"))
@@ -72,7 +71,7 @@ fn keys_of(extras: Extras) -> List<Key> { extras.map(((label, shape)) => shape.k
 
 fn below_large_digit() -> Layout {
   digit = Key { letters: "1", center: Point { x: 50.0, y: -30.0 }, width: 60.0, height: 60.0 }
-  Layout(qwerty(20.0, 30.0).keys + [digit])
+  Layout(readme_keyboard().keys + [digit])
 }
 
 // Swipes from w to the large digit and on to e, and shakes by a letter's width on the digit.
@@ -84,7 +83,7 @@ fn swipe_by_digit(layout: Layout, words: Str, shakes: Int) -> List<Suggestion> {
 
 test "wide trembling inside a digit that no word uses is scored as if that key weren't there" {
   offers = swipe_by_digit(below_large_digit(), "we wet", shakes: 12)
-  expect offers.size == 2 and offers == swipe_by_digit(qwerty(20.0, 30.0), "we wet", shakes: 12)
+  expect offers.size == 2 and offers == swipe_by_digit(readme_keyboard(), "we wet", shakes: 12)
 }
 
 test "once a word uses that digit, the same trembling is taken out" {

@@ -1,19 +1,14 @@
 // The caller's list decides which words are offered, and how much each one weighs.
 
 import nearkeys { Decoder, Layout, Point }
-import ./helpers/fixtures { even, offered, press_out, scores, weighted }
+import ./helpers/fixtures { even, offered, press_out, readme_decoder, scores, weighted }
 
 // On the README's keyboard, these land on v, just beside c, and then on a and t.
 const taps = [Point { x: 93.0, y: 74.0 }, Point { x: 22.0, y: 47.0 }, Point { x: 88.0, y: 12.0 }]
 
-fn readme_decoder(words: [(Str, F64)]) -> Decoder {
-  rows = ["q w e r t y u i o p", "a s d f g h j k l", "z x c v b n m"]
-  Decoder(Layout.of_rows(rows, key_width: 20.0, key_height: 30.0), weighted(words))
-}
-
 test "a word that's listed twice is offered once, with the sum of its weights" {
-  var repeated = readme_decoder([("cat", 30.0), ("car", 40.0), ("cat", 30.0)])
-  var summed = readme_decoder([("cat", 60.0), ("car", 40.0)])
+  var repeated = readme_decoder(weighted([("cat", 30.0), ("car", 40.0), ("cat", 30.0)]))
+  var summed = readme_decoder(weighted([("cat", 60.0), ("car", 40.0)]))
   for point in taps[..2] {
     repeated.tap(point)
     summed.tap(point)
@@ -24,7 +19,7 @@ test "a word that's listed twice is offered once, with the sum of its weights" {
 }
 
 test "an unknown word that's been confirmed is still only a literal reading" {
-  var decoder = readme_decoder([("cat", 50.0), ("car", 40.0)])
+  var decoder = readme_decoder(weighted([("cat", 50.0), ("car", 40.0)]))
   for point in taps { decoder.tap(point) }
   decoder.confirm("vat")
   for point in taps { decoder.tap(point) }
@@ -32,20 +27,20 @@ test "an unknown word that's been confirmed is still only a literal reading" {
 }
 
 test "words that differ in their bytes are both offered, even if they look alike" {
-  var decoder = readme_decoder([("caf\u{e9}", 2.0), ("cafe\u{301}", 1.0)])
+  var decoder = readme_decoder(weighted([("caf\u{e9}", 2.0), ("cafe\u{301}", 1.0)]))
   press_out(edit decoder, "cafe")
   expect offered(decoder, 9) == ["caf\u{e9}", "cafe\u{301}"]
 }
 
 test "words that only differ in case are both offered, in the order of their bytes" {
-  var decoder = readme_decoder([("us", 1.0), ("US", 1.0)])
+  var decoder = readme_decoder(weighted([("us", 1.0), ("US", 1.0)]))
   press_out(edit decoder, "us")
   expect scores(decoder) == [("US", 0.0), ("us", 0.0)]
   expect decoder.suggestions(9).all(it => not it.is_completion)
 }
 
 test "a symbol with no key is left out" {
-  var decoder = readme_decoder([("c++", 1.0)])
+  var decoder = readme_decoder(weighted([("c++", 1.0)]))
   press_out(edit decoder, "c")
   expect offered(decoder, 9) == ["c++"] and not decoder.suggestions(1)[0].is_completion
 }

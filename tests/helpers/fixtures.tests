@@ -1,11 +1,21 @@
 // Keyboards and helpers that the tests share.
 
-import nearkeys { Decoder, Layout, Point, Word }
+import nearkeys { Decoder, Layout, Options, Point, Slips, Suggestion, Word }
+import /bench/trials { keypad_rows, qwerty_rows }
 
-pub fn qwerty() -> Layout {
-  Layout.of_rows(["q w e r t y u i o p", "a s d f g h j k l", "z x c v b n m"], 10.0, 20.0)
+pub fn qwerty() -> Layout { Layout.of_rows(qwerty_rows, 10.0, 20.0) }
+
+// The keyboard of the README's example, whose keys are larger.
+pub fn readme_keyboard() -> Layout { Layout.of_rows(qwerty_rows, 20.0, 30.0) }
+
+pub fn readme_decoder(words: [Word], options: Options = Options {}) -> Decoder {
+  Decoder(readme_keyboard(), words, options)
 }
 
+// A phone's eight keys that have letters.
+pub fn letter_keypad() -> Layout { Layout.of_rows(keypad_rows, 20.0, 30.0) }
+
+// All nine of a phone's keys.
 pub fn keypad() -> Layout {
   Layout.of_rows([".,? abc def", "ghi jkl mno", "pqrs tuv wxyz"], 30.0, 20.0)
 }
@@ -42,4 +52,12 @@ pub fn offered(decoder: Decoder, count: Size) -> List<Text> {
 
 pub fn scores(decoder: Decoder) -> List<(Text, F64)> {
   decoder.suggestions(10).map(it => (it.word, it.score))
+}
+
+pub fn finished(word: Str, score: F64, slips: Slips) -> Suggestion {
+  Suggestion { word, score, is_completion: false, slips }
+}
+
+pub fn started(word: Str, score: F64, slips: Slips) -> Suggestion {
+  Suggestion { word, score, is_completion: true, slips }
 }
