@@ -2,9 +2,9 @@
 
 import nearkeys { Decoder, Key, Layout, Offset, Options, Point, Word }
 import ./helpers/fixtures { even, qwerty }
+import ./helpers/generated { Narrow }
 
 type Action = tap(Point) | press(i8) | swipe(List<Point>) | undo | confirm(Text) | confirm_literal
-type Narrow = Int where 1 <= it <= 4
 
 fn expect_rules(decoder: Decoder, words: [Word]) {
   suggestions = decoder.suggestions(99)

@@ -2,11 +2,11 @@
 // beam.
 
 import nearkeys { Decoder, Layout, Options, Point, Slips, Suggestion, Word }
+import ./helpers/generated { Letters }
 
 // Three keys of 10 by 20 in a row. They share letters, and b is on two of them.
 const labels: List<Text> = ["ab", "c", "db"]
 
-type Letter = a | b | c | d
 type KeyNumber = Int where 0 <= it <= 2
 
 // A tap is some number of fifths of a key from the first center. Its costs are then whole
@@ -14,7 +14,7 @@ type KeyNumber = Int where 0 <= it <= 2
 type Fifths = Int where -3 <= it <= 13
 type Input = tap(Fifths) | press(KeyNumber)
 type Action = enter(Input) | undo
-data DrawnWord { first: Letter, rest: [Letter?; 7], is_heavy: Bool }
+data HeavyOrLight { letters: Letters<7>, is_heavy: Bool }
 
 // A word that isn't heavy costs just what a slip does, which makes for many ties.
 const light_cost = 7000
@@ -23,10 +23,6 @@ const light_cost = 7000
 data Reading { cost: Int = 0, slips: Int = 0, is_started: Bool = false }
 
 Reading is Ordered
-
-fn DrawnWord.text(self) -> Text {
-  @first.name + @rest.filter_map(letter => letter?.name).join("")
-}
 
 // Returns none for a press whose key doesn't have the letter.
 fn fit(input: Input, letter: Str) -> Int? {
@@ -96,7 +92,7 @@ fn contenders(ranked: [Suggestion], margin: F64) -> List<Text> {
     .map(it => it.word)
 }
 
-fn decoder_for(weight_costs: Map<Text, Int>, options: Options) -> Decoder {
+fn modeled_decoder(weight_costs: Map<Text, Int>, options: Options) -> Decoder {
   words = weight_costs.map((text, cost) => Word { text, weight: (F64(-cost) / 1000.0).exp() })
   Decoder(Layout.of_rows([labels.join(" ")], 10.0, 20.0), words, options)
 }
@@ -109,19 +105,20 @@ fn enter(edit decoder: Decoder, input: Input) {
 }
 
 test "corrected taps and presses agree with the model" (
-  drawn: [DrawnWord; 8],
+  drawn: [HeavyOrLight; 8],
   actions: [Action?; 12],
   inputs_first: [Input?; 4],
   max_slips: Slips,
   completes_words: Bool,
 ) {
-  var weight_costs = Map.of(drawn, it => (it.text(), if it.is_heavy { 0 } else { light_cost }))
+  var weight_costs =
+    Map.of(drawn, it => (it.letters.text(), if it.is_heavy { 0 } else { light_cost }))
   weight_costs["abcd"] = 0
 
   // This beam has just one place for each prefix, and the empty one.
   beam_width = weight_costs.keys().sum(word => word.size) + 1
   options = Options { beam_width, completes_words, max_slips }
-  var decoder = decoder_for(weight_costs, options), inputs = List<Input>()
+  var decoder = modeled_decoder(weight_costs, options), inputs = List<Input>()
   opening = inputs_first.filter_map(input => input.map(it => Action.enter(it)))
   for action in opening + actions.filter_map(it => it) {
     match action {
@@ -142,18 +139,19 @@ test "corrected taps and presses agree with the model" (
 type Eighths = Int where 0 <= it <= 96
 
 test "a margin leaves the words that are near the model's best, with or without its corrections" (
-  drawn: [DrawnWord; 8],
+  drawn: [HeavyOrLight; 8],
   inputs: [Input; 6],
   max_slips: Slips,
   completes_words: Bool,
   eighths: Eighths,
 ) {
-  var weight_costs = Map.of(drawn, it => (it.text(), if it.is_heavy { 0 } else { light_cost }))
+  var weight_costs =
+    Map.of(drawn, it => (it.letters.text(), if it.is_heavy { 0 } else { light_cost }))
   weight_costs["abcd"] = 0
 
   margin = F64(eighths) / 8.0
   options = Options { completes_words, max_slips, margin }
-  var decoder = decoder_for(weight_costs, options)
+  var decoder = modeled_decoder(weight_costs, options)
   for at, input in inputs {
     enter(edit decoder, input)
     all = expected(weight_costs, inputs[..at + 1], options)
@@ -176,21 +174,22 @@ test "every word of up to five letters agrees with the model, after four presses
   weight_costs = Map.of(all_words(5), word => (word, 0))
   options = Options { beam_width: 999, completes_words: each(true, false), max_slips: 2 }
   inputs = [each(0, 1), each(1, 2), each(0, 1), each(1, 2)].map(key => Input.press(key))
-  var decoder = decoder_for(weight_costs, options)
+  var decoder = modeled_decoder(weight_costs, options)
   for input in inputs { enter(edit decoder, input) }
   expect decoder.suggestions(999) == expected(weight_costs, inputs, options)
 }
 
 test "a word teaches as if slips were off, unless the model's best reading of it has one" (
   drawn: [Input?; 5],
-  listed: [DrawnWord; 2],
+  listed: [HeavyOrLight; 2],
   max_slips: Slips,
   completes_words: Bool,
 ) {
   inputs = drawn.filter_map(it => it)
-  weight_costs = Map.of(listed, it => (it.text(), 0))
+  weight_costs = Map.of(listed, it => (it.letters.text(), 0))
   options = Options { beam_width: 1, completes_words, max_slips }
-  var decoder = decoder_for(weight_costs, options), plain = decoder_for(weight_costs, Options {})
+  var decoder = modeled_decoder(weight_costs, options)
+  var plain = modeled_decoder(weight_costs, Options {})
   for input in inputs {
     enter(edit decoder, input)
     enter(edit plain, input)

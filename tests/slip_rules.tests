@@ -1,45 +1,24 @@
 // What correcting and a margin mustn't do, with any input and with a beam that's too narrow.
 
-import nearkeys { Decoder, Layout, Offset, Options, Point, Word }
+import nearkeys { Decoder, Layout, Offset, Options, Word }
+import ./helpers/generated { DrawnWord, Gesture, Letterwise, Narrow, Spot, four_keys, make }
 
-type Letter = a | b | c | d
-type Quarters = Int where 0 <= it <= 8
-type KeyNumber = Int where 0 <= it <= 3
-type Narrow = Int where 1 <= it <= 4
 type WholeMargin = Int where 0 <= it <= 12
-data Spot { x: Quarters, y: Quarters }
-data DrawnWord { first: Letter, rest: [Letter?; 7], weight: u8 }
-type Letterwise = tap(Spot) | press(KeyNumber)
-type Gesture = one(Letterwise) | swipe([Spot; 2])
 
-fn Spot.point(self) -> Point { Point { x: F64(@x) / 4.0, y: F64(@y) / 4.0 } }
-
-fn DrawnWord.word(self) -> Word {
-  text = @first.name + @rest.filter_map(letter => letter?.name).join("")
-  Word { text, weight: F64(@weight).powi(3) + 1.0 }
-}
-
-fn decoder_for(drawn: [DrawnWord], options: Options) -> Decoder {
-  Decoder(Layout.of_rows(["ab c", "d b"], 1.0, 1.0), drawn.map(it => it.word()), options)
-}
-
-fn make(edit decoder: Decoder, gesture: Gesture) {
-  match gesture {
-    :one(:tap(spot)) => decoder.tap(spot.point())
-    :one(:press(key)) => decoder.press(key)
-    :swipe(spots) => decoder.swipe(spots.map(spot => spot.point()))
-  }
+// Its weights are far enough apart for a heavy word to make up for a slip.
+fn uneven_decoder(drawn: [DrawnWord<7>], options: Options) -> Decoder {
+  Decoder(four_keys(), drawn.map(it => it.word(power: 3)), options)
 }
 
 // Most words begin with taps and presses, since a swipe would end their corrections.
-fn joined(opening: [Letterwise?], rest: [Gesture?]) -> List<Gesture> {
-  opening.filter_map(it => it.map(input => Gesture.one(input))) + rest.filter_map(it => it)
+fn joined(opening: [Letterwise?], rest: [Gesture<2>?]) -> List<Gesture<2>> {
+  opening.filter_map(it => it.map(input => Gesture<2>.one(input))) + rest.filter_map(it => it)
 }
 
 test "correcting only adds, keeps to its limits and is undone exactly" (
-  drawn: [DrawnWord; 20],
+  drawn: [DrawnWord<7>; 20],
   opening: [Letterwise?; 6],
-  rest: [Gesture?; 3],
+  rest: [Gesture<2>?; 3],
   beam_width: Narrow,
   completes_words: Bool,
   has_habit: Bool,
@@ -47,8 +26,8 @@ test "correcting only adds, keeps to its limits and is undone exactly" (
 ) {
   max_slips = each(1, 2)
   margin = each(none, some(F64(whole_margin)))
-  var plain = decoder_for(drawn, Options { beam_width, completes_words, margin })
-  var decoder = decoder_for(drawn, Options { beam_width, completes_words, max_slips, margin })
+  var plain = uneven_decoder(drawn, Options { beam_width, completes_words, margin })
+  var decoder = uneven_decoder(drawn, Options { beam_width, completes_words, max_slips, margin })
   if has_habit {
     plain.restore_offsets([Offset { x: 0.3, y: -0.2 }; 4])
     decoder.restore_offsets(plain.offsets)
@@ -82,14 +61,14 @@ test "correcting only adds, keeps to its limits and is undone exactly" (
 }
 
 test "a word with a swipe anywhere in it is offered and learned from as if slips were off" (
-  drawn: [DrawnWord; 20],
+  drawn: [DrawnWord<7>; 20],
   opening: [Letterwise?; 3],
   path: [Spot; 2],
-  rest: [Gesture?; 3],
+  rest: [Gesture<2>?; 3],
   beam_width: Narrow,
 ) {
   outcomes = [0, each(1, 2)].map(max_slips => {
-    var decoder = decoder_for(drawn, Options { beam_width: beam_width.pow(3), max_slips })
+    var decoder = uneven_decoder(drawn, Options { beam_width: beam_width.pow(3), max_slips })
     for gesture in joined(opening, [:swipe(path)]) + joined([], rest) {
       make(edit decoder, gesture)
     }
@@ -106,16 +85,17 @@ test "a word with a swipe anywhere in it is offered and learned from as if slips
 }
 
 test "a margin only takes words away, and changes neither the literal reading nor learning" (
-  drawn: [DrawnWord; 20],
+  drawn: [DrawnWord<7>; 20],
   opening: [Letterwise?; 4],
-  rest: [Gesture?; 3],
+  rest: [Gesture<2>?; 3],
   options: Options,
   beam_width: Narrow,
   whole_margin: WholeMargin,
 ) {
   margin = each(F64(whole_margin), options.margin else 0.0)
   usual = Options { ..options, beam_width: beam_width.pow(3), margin: none }
-  var plain = decoder_for(drawn, usual), decoder = decoder_for(drawn, Options { ..usual, margin })
+  var plain = uneven_decoder(drawn, usual)
+  var decoder = uneven_decoder(drawn, Options { ..usual, margin })
   var has_swipe = false
   for gesture in joined(opening, rest) {
     make(edit plain, gesture)

@@ -1,9 +1,10 @@
 // Compares swipes with a model that tries every way to match every word's letters with the path.
 
-import nearkeys { Decoder, Layout, Point, Word }
+import nearkeys { Decoder, Point, Word }
+import ./helpers/generated { KeyNumber, Spot, four_keys }
 import ./helpers/paths { slowed }
 
-// Keys of 1 by 1, in two rows. a and b share a key, and b is on two.
+// The model's own account of `four_keys`.
 const keys: List<(Text, Point)> = [
   ("ab", Point { x: 0.5, y: 0.5 }),
   ("c", Point { x: 1.5, y: 0.5 }),
@@ -18,8 +19,6 @@ table Move | x: F64 | y: F64 {
   up       | 0.0    | -1.0
   down     | 0.0    | 1.0
 }
-
-type Quarters = Int where 0 <= it <= 8
 
 fn squared_distance(a: Point, b: Point) -> F64 { (a.x - b.x).powi(2) + (a.y - b.y).powi(2) }
 
@@ -83,8 +82,8 @@ fn word_cost(word: Str, path: [Point]) -> F64 {
   best
 }
 
-fn walk(x: Quarters, y: Quarters, moves: [Move?]) -> List<Point> {
-  var path: List<Point> = [Point { x: F64(x) / 4.0, y: F64(y) / 4.0 }]
+fn walk(start: Spot, moves: [Move?]) -> List<Point> {
+  var path: List<Point> = [start.point()]
   for move in moves.filter_map(it => it) {
     last = path[path.size - 1]
     path.push(Point { x: last.x + move.x / 4.0, y: last.y + move.y / 4.0 })
@@ -141,12 +140,12 @@ fn samples_of(path: [Point]) -> List<Point> {
   samples
 }
 
-test "a swipe's scores agree with the model" (x: Quarters, y: Quarters, moves: [Move?; 10]) {
+test "a swipe's scores agree with the model" (start: Spot, moves: [Move?; 10]) {
   texts = "a b c ab ad bb ca cb cd dc abc aca bcb cad cdd dba".words().list()
   words = texts.map(text => Word { text, weight: F64(text.size) })
-  path = walk(x, y, moves)
+  path = walk(start, moves)
 
-  var decoder = Decoder(Layout.of_rows(["ab c", "d b"], 1.0, 1.0), words)
+  var decoder = Decoder(four_keys(), words)
   decoder.swipe(path)
   actual = decoder.suggestions(99)
   expect actual.map(it => it.word[..]).sorted() == texts.sorted()
@@ -159,11 +158,11 @@ test "a swipe's scores agree with the model" (x: Quarters, y: Quarters, moves: [
   }
 }
 
-type KeyNumber = Int where 0 <= it <= 3
-type Gesture = tap(Quarters, Quarters) | press(KeyNumber) | swipe(Quarters, Quarters, [Move?; 4])
+// Unlike a `Gesture`, its swipe is a walk, whose samples the model can work out.
+type ModelGesture = tap(Spot) | press(KeyNumber) | swipe(Spot, [Move?; 4])
 
 // The cheapest way to share a word's letters among the gestures. Any left over cost `unfinished`.
-fn mixed_cost(word: Str, gestures: [Gesture], unfinished: F64) -> F64 {
+fn mixed_cost(word: Str, gestures: [ModelGesture], unfinished: F64) -> F64 {
   gesture = gestures.first() else return if word.is_empty() { 0.0 } else { unfinished }
   var best = F64.infinity()
   for size in 1..=word.size {
@@ -174,28 +173,28 @@ fn mixed_cost(word: Str, gestures: [Gesture], unfinished: F64) -> F64 {
   best
 }
 
-fn gesture_cost(gesture: Gesture, letters: Str) -> F64 {
+fn gesture_cost(gesture: ModelGesture, letters: Str) -> F64 {
   match gesture {
-    :swipe(x, y, moves) => word_cost(letters, samples_of(walk(x, y, moves)))
-    :tap(x, y) if letters.size == 1 => word_cost(letters, walk(x, y, []))
+    :swipe(start, moves) => word_cost(letters, samples_of(walk(start, moves)))
+    :tap(spot) if letters.size == 1 => word_cost(letters, [spot.point()])
     :press(key) if letters.size == 1 and keys[key].0.contains(letters) => 0.0
-    :tap(_, _) | :press(_) => F64.infinity()
+    :tap(_) | :press(_) => F64.infinity()
   }
 }
 
-test "a mix of taps, presses and swipes agrees with the model" (gestures: [Gesture; 3]) {
+test "a mix of taps, presses and swipes agrees with the model" (gestures: [ModelGesture; 3]) {
   texts = "a b c ab ad bb ca cd dc abc aca bcb cad cdd dba abcd cabbd dacab".words().list()
   words = texts.map(text => Word { text, weight: F64(text.size) })
-  var decoder = Decoder(Layout.of_rows(["ab c", "d b"], 1.0, 1.0), words)
+  var decoder = Decoder(four_keys(), words)
   for at, gesture in gestures {
     match gesture {
-      :tap(x, y) => decoder.tap(walk(x, y, [])[0])
+      :tap(spot) => decoder.tap(spot.point())
       :press(key) => decoder.press(key)
-      :swipe(x, y, moves) => decoder.swipe(walk(x, y, moves))
+      :swipe(start, moves) => decoder.swipe(walk(start, moves))
     }
 
     actual = decoder.suggestions(99)
-    unfinished = if gesture is :swipe(_, _, _) { F64.infinity() } else { 4.0 }
+    unfinished = if gesture is :swipe(_, _) { F64.infinity() } else { 4.0 }
     for word in words {
       expected = (word.weight / 5.0).ln() - mixed_cost(word.text, gestures[..at + 1], unfinished)
       found = actual.filter(it => it.word == word.text)

@@ -1,15 +1,14 @@
 // Compares taps and presses with a model that scores every word, with no tree and no beam.
 
-import nearkeys { Decoder, Layout, Options, Point, Suggestion, Word }
+import nearkeys { Decoder, Layout, Options, Point, Suggestion }
+import ./helpers/generated { DrawnWord }
 
 // Three keys of 10 by 20 in a row. They share letters, and b is on two of them.
 const labels: List<Text> = ["ab", "c", "db"]
 
-type Letter = a | b | c | d
 type KeyNumber = Int where 0 <= it <= 2
 type Coordinate = Int where -10 <= it <= 40
 type Action = tap(Coordinate, Coordinate) | press(KeyNumber) | undo | clear
-data DrawnWord { first: Letter, rest: [Letter?; 3], weight: u8 }
 
 // Returns none if the action can't have meant the letter.
 fn letter_cost(action: Action, letter: Char) -> F64? {
@@ -48,16 +47,13 @@ fn literal_of(input: Action) -> Text {
 }
 
 test "taps, presses and undos agree with the model" (
-  drawn: List<DrawnWord>,
+  drawn: List<DrawnWord<3>>,
   actions: List<Action>,
   completes_words: Bool,
 ) {
-  var words = List<Word>(), weights = Map<Text, F64>()
-  for word in drawn {
-    text = word.first.name + word.rest.filter_map(letter => letter?.name).join("")
-    words.push(Word { text, weight: F64(word.weight) + 1.0 })
-    weights.get_or_insert(text, 0.0) += F64(word.weight) + 1.0
-  }
+  words = drawn.map(it => it.word())
+  var weights = Map<Text, F64>()
+  for word in words { weights.get_or_insert(word.text, 0.0) += word.weight }
 
   // There are at most 4^4 prefixes of one length, so this beam drops nothing.
   options = Options { beam_width: 256, completes_words }

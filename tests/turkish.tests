@@ -69,14 +69,14 @@ table Piece   | text: Str  | on_small: Str | on_capitals: Str | on_dotted: Str |
   loose_hat   | "I\u{302}" | "i"           | "İ"              | "i"            | "I"
 }
 
-data DrawnWord { first: Piece, rest: [Piece?; 3] }
+data Pieces { first: Piece, rest: [Piece?; 3] }
 
-fn DrawnWord.written(self, form: fn(Piece) -> Text) -> Text {
+fn Pieces.written(self, form: fn(Piece) -> Text) -> Text {
   form(@first) + @rest.filter_map(it => it).map(form).join("")
 }
 
 test "any word is typed by Turkish pairs on a Turkish layout, and on no other" (
-  words: List<DrawnWord>,
+  words: List<Pieces>,
 ) {
   for row in ["b ı i", "bB ıI iİ", "B I İ", "b i İ", "b ı I"] {
     keys_for = Map.of(words, word => {
@@ -104,7 +104,7 @@ const twins: List<(Str, Str)> = [
 ]
 
 test "a Turkish keyboard offers and learns the same in capitals as in small letters" (
-  words: List<DrawnWord>,
+  words: List<Pieces>,
   attempts: List<Attempt>,
 ) {
   set_time_limit(120s)

@@ -23,10 +23,10 @@ type Side = Int where 1 <= it <= 80
 type Shift = Int where -7 <= it <= 7
 type Label = Int where 0 <= it <= 7
 
-data Spot { x: Place, y: Place }
-data Shape { center: Spot, width: Side, height: Side }
+data Position { x: Place, y: Place }
+data Shape { center: Position, width: Side, height: Side }
 
-fn Spot.point(self) -> Point { Point { x: F64(@x), y: F64(@y) } }
+fn Position.point(self) -> Point { Point { x: F64(@x), y: F64(@y) } }
 
 fn Shape.key(self, letters: Str) -> Key {
   Key { letters, center: @center.point(), width: F64(@width), height: F64(@height) }
@@ -36,14 +36,14 @@ fn Shape.key(self, letters: Str) -> Key {
 const unused: List<Str> = ["1", "٣", ".,?", "$", "'", "ʼ", "1\u{fe0f}\u{20e3}", "=\u{338}"]
 
 type Extras = List<(Label, Shape)> where it.size <= 12
-type Path = List<Spot> where it.size <= 12
+type Path = List<Position> where it.size <= 12
 
 test "unused keys never change what a swipe offers, wherever they are and whatever their size" (
   shapes: [Shape; 4],
   offsets: [(Shift, Shift); 4],
   before: Extras,
   after: Extras,
-  start: Spot,
+  start: Position,
   path: Path,
 ) {
   labels: List<Str> = ["a", "2bc", "d", "\u{301}"]
@@ -61,7 +61,7 @@ test "unused keys never change what a swipe offers, wherever they are and whatev
   var crowded = Decoder(Layout(first + letters + last), words, options)
   crowded.restore_offsets(first.map(_ => Offset {}) + learned + last.map(_ => Offset {}))
 
-  points = ([start] + path).map(spot => spot.point())
+  points = ([start] + path).map(it => it.point())
   plain.swipe(points)
   crowded.swipe(points)
   expect crowded.suggestions(9) == plain.suggestions(9)

@@ -32,14 +32,16 @@ pub fn expect_typed_by(layout: Layout, keys_for: Map<Text, Text>) {
 pub type KeyNumber = Int where 0 <= it <= 5
 pub type Tenths = Int where -6 <= it <= 6
 pub data Touch { key: KeyNumber, right: Tenths, down: Tenths }
-pub type Gesture = tap(Touch) | press(KeyNumber) | swipe(Touch, Touch)
+
+// It's aimed at keys and not at places, so it can be made on any layout of six keys.
+pub type KeyGesture = tap(Touch) | press(KeyNumber) | swipe(Touch, Touch)
 
 // The same text is confirmed on both keyboards, unless it's each one's own literal reading.
 pub type Choice = best | first_literal | second_literal | own_literal
 
 // Its accents may be written differently on each.
 pub type Form = unchanged | composed | taken_apart
-pub data Attempt { gestures: [Gesture?; 4], choice: Choice, forms: [Form; 2] }
+pub data Attempt { gestures: [KeyGesture?; 4], choice: Choice, forms: [Form; 2] }
 
 pub fn Form.of(self, text: Str) -> Text {
   match self {
@@ -57,7 +59,7 @@ pub fn expect_alike(first: Layout, second: Layout, texts: [Text], attempts: [Att
       [first, second].map(layout => Decoder(layout, words, Options { beam_width, max_slips }))
     for attempt in attempts {
       for gesture in attempt.gestures.filter_map(it => it) {
-        for edit decoder in pair { make(edit decoder, gesture) }
+        for edit decoder in pair { gesture.make_on(edit decoder) }
         expect pair[0].suggestions(words.size) == pair[1].suggestions(words.size)
       }
 
@@ -74,8 +76,8 @@ pub fn expect_alike(first: Layout, second: Layout, texts: [Text], attempts: [Att
   }
 }
 
-fn make(edit decoder: Decoder, gesture: Gesture) {
-  match gesture {
+fn KeyGesture.make_on(self, edit decoder: Decoder) {
+  match self {
     :tap(touch) => decoder.tap(touch.on(decoder.layout))
     :press(key) => decoder.press(key)
     :swipe(start, end) => decoder.swipe([start.on(decoder.layout), end.on(decoder.layout)])
