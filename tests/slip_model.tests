@@ -1,5 +1,5 @@
 // Compares corrections with a model that tries every reading of every word, with no tree and no
-// beam.
+// beam. margin_rules.tests uses the same model.
 
 import nearkeys { Decoder, Layout, Options, Point, Slips, Suggestion, Word }
 import ./helpers/generated { Letters }
@@ -12,9 +12,9 @@ type KeyNumber = Int where 0 <= it <= 2
 // A tap is some number of fifths of a key from the first center. Its costs are then whole
 // thousandths, so the model's scores and ties are exact.
 type Fifths = Int where -3 <= it <= 13
-type Input = tap(Fifths) | press(KeyNumber)
+pub type Input = tap(Fifths) | press(KeyNumber)
 type Action = enter(Input) | undo
-data HeavyOrLight { letters: Letters<7>, is_heavy: Bool }
+pub data HeavyOrLight { letters: Letters<7>, is_heavy: Bool }
 
 // A word that isn't heavy costs just what a slip does, which makes for many ties.
 const light_cost = 7000
@@ -73,7 +73,11 @@ fn best_reading(word: Str, inputs: [Input], options: Options) -> Reading? {
 }
 
 // `weight_costs` has each word, and what its weight costs.
-fn expected(weight_costs: Map<Text, Int>, inputs: [Input], options: Options) -> List<Suggestion> {
+pub fn expected(
+  weight_costs: Map<Text, Int>,
+  inputs: [Input],
+  options: Options,
+) -> List<Suggestion> {
   if inputs.is_empty() { return [] }
 
   weight_costs
@@ -85,19 +89,19 @@ fn expected(weight_costs: Map<Text, Int>, inputs: [Input], options: Options) -> 
     .sorted_by(it => (-it.score, weight_costs[it.word], it.word[..]))
 }
 
-// Returns the words that score at most the margin below the first.
-fn contenders(ranked: [Suggestion], margin: F64) -> List<Text> {
-  ranked
-    .filter(it => ((ranked[0].score - it.score) * 1000.0).round() <= (margin * 1000.0).round())
-    .map(it => it.word)
+// One heavy word is added, since a weight's cost is measured from the heaviest.
+pub fn weight_costs_of(drawn: [HeavyOrLight]) -> Map<Text, Int> {
+  var costs = Map.of(drawn, it => (it.letters.text(), if it.is_heavy { 0 } else { light_cost }))
+  costs["abcd"] = 0
+  costs
 }
 
-fn modeled_decoder(weight_costs: Map<Text, Int>, options: Options) -> Decoder {
+pub fn modeled_decoder(weight_costs: Map<Text, Int>, options: Options) -> Decoder {
   words = weight_costs.map((text, cost) => Word { text, weight: (F64(-cost) / 1000.0).exp() })
   Decoder(Layout.of_rows([labels.join(" ")], 10.0, 20.0), words, options)
 }
 
-fn enter(edit decoder: Decoder, input: Input) {
+pub fn enter(edit decoder: Decoder, input: Input) {
   match input {
     :tap(fifths) => decoder.tap(Point { x: F64(5 + 2 * fifths), y: 10.0 })
     :press(key) => decoder.press(key)
@@ -111,9 +115,7 @@ test "corrected taps and presses agree with the model" (
   max_slips: Slips,
   completes_words: Bool,
 ) {
-  var weight_costs =
-    Map.of(drawn, it => (it.letters.text(), if it.is_heavy { 0 } else { light_cost }))
-  weight_costs["abcd"] = 0
+  weight_costs = weight_costs_of(drawn)
 
   // This beam has just one place for each prefix, and the empty one.
   beam_width = weight_costs.keys().sum(word => word.size) + 1
@@ -132,34 +134,6 @@ test "corrected taps and presses agree with the model" (
     model = expected(weight_costs, inputs, options)
     expect decoder.suggestions(99) == model
     expect decoder.suggestions(2) == model.first_items(2)
-  }
-}
-
-// Costs are multiples of 125, so words are often exactly at such a margin.
-type Eighths = Int where 0 <= it <= 96
-
-test "a margin leaves the words that are near the model's best, with or without its corrections" (
-  drawn: [HeavyOrLight; 8],
-  inputs: [Input; 6],
-  max_slips: Slips,
-  completes_words: Bool,
-  eighths: Eighths,
-) {
-  var weight_costs =
-    Map.of(drawn, it => (it.letters.text(), if it.is_heavy { 0 } else { light_cost }))
-  weight_costs["abcd"] = 0
-
-  margin = F64(eighths) / 8.0
-  options = Options { completes_words, max_slips, margin }
-  var decoder = modeled_decoder(weight_costs, options)
-  for at, input in inputs {
-    enter(edit decoder, input)
-    all = expected(weight_costs, inputs[..at + 1], options)
-    uncorrected = expected(weight_costs, inputs[..at + 1], Options { ..options, max_slips: 0 })
-    kept = contenders(all, margin) + contenders(uncorrected, margin)
-    for count in 0..=9 {
-      expect decoder.suggestions(count) == all.first_items(count).filter(it => kept.has(it.word))
-    }
   }
 }
 

@@ -1,18 +1,8 @@
-// What correcting and a margin mustn't do, with any input and with a beam that's too narrow.
+// What correcting mustn't do, with any input and with a beam that's too narrow.
 
 import nearkeys { Decoder, Layout, Offset, Options, Word }
-import ./helpers/generated { DrawnWord, Gesture, Letterwise, Narrow, Spot, four_keys, make }
-
-type WholeMargin = Int where 0 <= it <= 12
-
-// Its weights are far enough apart for a heavy word to make up for a slip.
-fn uneven_decoder(drawn: [DrawnWord<7>], options: Options) -> Decoder {
-  Decoder(four_keys(), drawn.map(it => it.word(power: 3)), options)
-}
-
-// Most words begin with taps and presses, since a swipe would end their corrections.
-fn joined(opening: [Letterwise?], rest: [Gesture<2>?]) -> List<Gesture<2>> {
-  opening.filter_map(it => it.map(input => Gesture<2>.one(input))) + rest.filter_map(it => it)
+import ./helpers/generated {
+  DrawnWord, Gesture, Letterwise, Narrow, Spot, WholeMargin, joined, make, uneven_decoder,
 }
 
 test "correcting only adds, keeps to its limits and is undone exactly" (
@@ -82,41 +72,6 @@ test "a word with a swipe anywhere in it is offered and learned from as if slips
   })
 
   expect outcomes[0] == outcomes[1]
-}
-
-test "a margin only takes words away, and changes neither the literal reading nor learning" (
-  drawn: [DrawnWord<7>; 20],
-  opening: [Letterwise?; 4],
-  rest: [Gesture<2>?; 3],
-  options: Options,
-  beam_width: Narrow,
-  whole_margin: WholeMargin,
-) {
-  margin = each(F64(whole_margin), options.margin else 0.0)
-  usual = Options { ..options, beam_width: beam_width.pow(3), margin: none }
-  var plain = uneven_decoder(drawn, usual)
-  var decoder = uneven_decoder(drawn, Options { ..usual, margin })
-  var has_swipe = false
-  for gesture in joined(opening, rest) {
-    make(edit plain, gesture)
-    make(edit decoder, gesture)
-    has_swipe = has_swipe or gesture is :swipe(_)
-    expect decoder.literal() == plain.literal()
-    for count in [1, 3, 99] {
-      (all, left) = (plain.suggestions(count), decoder.suggestions(count))
-      expect left == all.filter(it => left.has(it)) and left.first() == all.first()
-
-      close = all.filter(it => ((all[0].score - it.score) * 1e3).round() <= (margin * 1e3).round())
-      expect left.starts_with(close)
-      if options.max_slips == 0 or has_swipe { expect left == close }
-    }
-  }
-
-  for word in drawn {
-    var taught = copy decoder, same = copy plain
-    expect taught.confirm(word.word().text) == same.confirm(word.word().text)
-    expect taught.offsets == same.offsets
-  }
 }
 
 test "a swap scores the earlier tap as it was entered, though the offsets have since changed" {
