@@ -2,10 +2,9 @@
 // a to z, a space and a weight. Without one, it makes up 200,000 words.
 
 import io
-import nearkeys { Decoder, Options, Point, Word }
-import random
+import nearkeys { Decoder, Options, Word }
 import ./trials { Tally }
-import ./typist { Slip, Typist, keys_for }
+import ./typist { Slip, Typist }
 
 const trial_words = 1000
 
@@ -33,52 +32,35 @@ fn report<E>(name: Str, trial: fn() -> Tally fails E) fails E {
 // Types words of four letters or more, with no slip, with each kind, and with two.
 fn report_slips(words: [Word], options: Options) {
   Console.print("With max_slips at {options.max_slips}, on words of four letters or more:")
-  texts = trials.prose(words.filter(word => word.text.size >= 4), trial_words)
+  texts = trials.prose(trials.long_words(words), trial_words)
   mistakes: List<List<Slip>> = [[], [:missed], [:extra], [:swapped], [:wrong], [:missed, :extra]]
-  for (input, layout) in [("taps", trials.qwerty()), ("presses", trials.keypad())] {
-    fresh = Decoder(layout, words, options)
-    for slips in mistakes {
-      var steady = Typist { rng: random.new(3), spread: 0.35 }
-      report(
-        "{input} {slips}",
-        () => trials.run(fresh, texts, learns: false, (edit decoder, text) => {
-          aimed = steady.slipped(layout, text, slips)
-          if input == "taps" {
-            for point in steady.taps(layout, aimed) { decoder.tap(point) }
-          } else {
-            for key in keys_for(layout, aimed) { decoder.press(key) }
-          }
-        }),
-      )
-    }
+
+  keyboard = Decoder(trials.qwerty(), words, options)
+  for slips in mistakes {
+    var steady = Typist()
+    report("taps {slips}", () => trials.run_taps(keyboard, texts, edit steady, slips))
+  }
+
+  phone = Decoder(trials.keypad(), words, options)
+  for slips in mistakes {
+    var steady = Typist()
+    report("presses {slips}", () => trials.run_presses(phone, texts, edit steady, slips))
   }
 }
 
 // Types words with no slips, in each way.
 fn report_inputs(words: [Word], options: Options) {
-  layout = trials.qwerty()
-  fresh = Decoder(layout, words, options)
+  keyboard = Decoder(trials.qwerty(), words, options)
   texts = trials.prose(words, trial_words)
-  var steady = Typist { rng: random.new(3), spread: 0.35 }
-  var skewed = Typist { ..steady, habit: Point { x: 0.35, y: 0.35 } }
-  report("taps", () => trials.run(fresh, texts, learns: false, (edit decoder, text) => {
-    for point in steady.taps(layout, text) { decoder.tap(point) }
-  }))
-
-  for (name, learns) in [("a habit, ignored", false), ("a habit, learned", true)] {
-    report(name, () => trials.run(fresh, texts, learns, (edit decoder, text) => {
-      for point in skewed.taps(layout, text) { decoder.tap(point) }
-    }))
-  }
-
-  report("swipes", () => trials.run(fresh, texts, learns: false, (edit decoder, text) => {
-    decoder.swipe(steady.swipe(layout, text))
-  }))
+  var steady = Typist()
+  var skewed = steady.skewed()
+  report("taps", () => trials.run_taps(keyboard, texts, edit steady))
+  report("a habit, ignored", () => trials.run_taps(keyboard, texts, edit skewed))
+  report("a habit, learned", () => trials.run_taps(keyboard, texts, edit skewed, learns: true))
+  report("swipes", () => trials.run_swipes(keyboard, texts, edit steady))
 
   phone = Decoder(trials.keypad(), words, options)
-  report("presses", () => trials.run(phone, texts, learns: false, (edit decoder, text) => {
-    for key in keys_for(phone.layout, text) { decoder.press(key) }
-  }))
+  report("presses", () => trials.run_presses(phone, texts, edit steady))
 }
 
 fn main() {

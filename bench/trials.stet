@@ -1,7 +1,9 @@
-// Measures how often a decoder finds the word that was meant.
+// Measures how often a decoder finds the word that was meant, for the benchmark and for
+// test/large_vocabulary.stet.
 
 import nearkeys { Decoder, Layout, Point, Word }
 import random
+import ./typist { Slip, Typist, keys_for }
 
 // The tests' keyboards have these rows too.
 pub const qwerty_rows: List<Str> = ["q w e r t y u i o p", "a s d f g h j k l", "z x c v b n m"]
@@ -31,6 +33,9 @@ pub fn invented_words(count: Size) -> List<Word> {
   ranked = texts.keys()
   List.filled_by(count, rank => Word { text: ranked[rank], weight: 1.0 / F64(rank + 1) })
 }
+
+// The words of four letters or more, which are long enough to allow two slips.
+pub fn long_words(words: [Word]) -> List<Word> { words.filter(word => word.text.size >= 4) }
 
 // Draws words as often as their weights say.
 pub fn prose(words: [Word], count: Size) -> List<Text> {
@@ -65,4 +70,37 @@ pub fn run<E>(
   }
 
   tally
+}
+
+// Taps each word, with these slips in it.
+pub fn run_taps(
+  fresh: Decoder,
+  texts: [Text],
+  edit person: Typist,
+  slips: [Slip] = [],
+  learns: Bool = false,
+) -> Tally {
+  run(copy fresh, texts, learns, (edit decoder, text) => {
+    aimed = person.slipped(fresh.layout, text, slips)
+    for point in person.taps(fresh.layout, aimed) { decoder.tap(point) }
+  })
+}
+
+// Presses each word's keys, with these slips among them.
+pub fn run_presses(
+  fresh: Decoder,
+  texts: [Text],
+  edit person: Typist,
+  slips: [Slip] = [],
+) -> Tally {
+  run(copy fresh, texts, learns: false, (edit decoder, text) => {
+    aimed = person.slipped(fresh.layout, text, slips)
+    for key in keys_for(fresh.layout, aimed) { decoder.press(key) }
+  })
+}
+
+pub fn run_swipes(fresh: Decoder, texts: [Text], edit person: Typist) -> Tally {
+  run(copy fresh, texts, learns: false, (edit decoder, text) => {
+    decoder.swipe(person.swipe(fresh.layout, text))
+  })
 }

@@ -6,6 +6,12 @@ import random { Rng }
 // `spread` is a standard deviation, and `habit` is where they tend to land. Both are in keys.
 pub data Typist { rng: Rng, spread: F64, habit: Point = Point { x: 0.0, y: 0.0 } }
 
+// Each new typist has the same seed, so a trial can be repeated.
+pub fn Typist.new(spread: F64 = 0.35) -> Typist { Typist { rng: random.new(3), spread } }
+
+// The same person, if they tended to land low and to the right.
+pub fn Typist.skewed(self) -> Typist { Typist { ..self, habit: Point { x: 0.35, y: 0.35 } } }
+
 pub fn keys_for(layout: Layout, word: Str) -> List<Int> {
   word.char_list().map(letter => {
     layout.keys.find_where(key => key.letters.contains("{letter}"))
@@ -26,6 +32,8 @@ pub type Slip = missed | extra | swapped | wrong
 // Returns the letters that are aimed at if a word has these slips, anywhere in it. An extra one
 // doubles its neighbor, and a wrong one is on any other key.
 pub fn Typist.slipped(edit self, layout: Layout, word: Str, slips: [Slip]) -> Text {
+  if slips.is_empty() { return word }
+
   var letters = word.char_list()
   for slip in slips {
     at = @rng.below(letters.size - Int(slip is :swapped))
