@@ -16,16 +16,16 @@ test "a margin only takes words away, and changes neither the literal reading no
 ) {
   margin = each(F64(whole_margin), options.margin else 0.0)
   usual = Options { ..options, beam_width: beam_width.pow(3), margin: none }
-  var plain = uneven_decoder(drawn, usual)
+  var marginless = uneven_decoder(drawn, usual)
   var decoder = uneven_decoder(drawn, Options { ..usual, margin })
   var has_swipe = false
   for gesture in joined(opening, rest) {
-    make(edit plain, gesture)
+    make(edit marginless, gesture)
     make(edit decoder, gesture)
     has_swipe = has_swipe or gesture is :swipe(_)
-    expect decoder.literal() == plain.literal()
+    expect decoder.literal() == marginless.literal()
     for count in [1, 3, 99] {
-      (all, left) = (plain.suggestions(count), decoder.suggestions(count))
+      (all, left) = (marginless.suggestions(count), decoder.suggestions(count))
       expect left == all.filter(it => left.has(it)) and left.first() == all.first()
 
       close = all.filter(it => ((all[0].score - it.score) * 1e3).round() <= (margin * 1e3).round())
@@ -35,7 +35,7 @@ test "a margin only takes words away, and changes neither the literal reading no
   }
 
   for word in drawn {
-    var taught = copy decoder, same = copy plain
+    var taught = copy decoder, same = copy marginless
     expect taught.confirm(word.word().text) == same.confirm(word.word().text)
     expect taught.offsets == same.offsets
   }

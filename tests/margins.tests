@@ -115,10 +115,10 @@ test "a correction doesn't push out a word that the margin allows with no correc
 }
 
 test "a word that was left out teaches as it does with no margin" {
-  var narrow = cat_car_cap("cat", 1.0), plain = cat_car_cap("cat", none)
+  var narrow = cat_car_cap("cat", 1.0), marginless = cat_car_cap("cat", none)
   expect offered(narrow, 10) == ["cat"]
-  expect narrow.confirm("car") == 3 and plain.confirm("car") == 3
-  expect narrow.offsets == plain.offsets and narrow.offsets != cat_car_cap("", none).offsets
+  expect narrow.confirm("car") == 3 and marginless.confirm("car") == 3
+  expect narrow.offsets == marginless.offsets and narrow.offsets != cat_car_cap("", none).offsets
 }
 
 test "the best word stays however low it scores, unless there's none or none is asked for" {

@@ -163,10 +163,10 @@ test "a word teaches as if slips were off, unless the model's best reading of it
   weight_costs = Map.of(listed, it => (it.letters.text(), 0))
   options = Options { beam_width: 1, completes_words, max_slips }
   var decoder = modeled_decoder(weight_costs, options)
-  var plain = modeled_decoder(weight_costs, Options {})
+  var uncorrected = modeled_decoder(weight_costs, Options {})
   for input in inputs {
     enter(edit decoder, input)
-    enter(edit plain, input)
+    enter(edit uncorrected, input)
   }
 
   // Longer words mostly have no reading with a slip, unless they're near what was typed.
@@ -177,7 +177,7 @@ test "a word teaches as if slips were off, unless the model's best reading of it
   }
 
   for word in words {
-    var taught = copy decoder, untouched = copy plain
+    var taught = copy decoder, untouched = copy uncorrected
     has_slip = word != literal and (best_reading(word, inputs, options)?.slips else 0) > 0
     expect taught.confirm(word) == if has_slip { 0 } else { untouched.confirm(word) }
     expect taught.offsets == untouched.offsets

@@ -16,11 +16,11 @@ test "correcting only adds, keeps to its limits and is undone exactly" (
 ) {
   max_slips = each(1, 2)
   margin = each(none, some(F64(whole_margin)))
-  var plain = uneven_decoder(drawn, Options { beam_width, completes_words, margin })
+  var uncorrected = uneven_decoder(drawn, Options { beam_width, completes_words, margin })
   var decoder = uneven_decoder(drawn, Options { beam_width, completes_words, max_slips, margin })
   if has_habit {
-    plain.restore_offsets([Offset { x: 0.3, y: -0.2 }; 4])
-    decoder.restore_offsets(plain.offsets)
+    uncorrected.restore_offsets([Offset { x: 0.3, y: -0.2 }; 4])
+    decoder.restore_offsets(uncorrected.offsets)
   }
 
   gestures = joined(opening, rest)
@@ -30,12 +30,12 @@ test "correcting only adds, keeps to its limits and is undone exactly" (
     before
   })
 
-  for gesture in gestures { make(edit plain, gesture) }
+  for gesture in gestures { make(edit uncorrected, gesture) }
   for at, before in reverse history {
     offered = decoder.suggestions(99)
-    expect decoder.literal() == plain.literal()
+    expect decoder.literal() == uncorrected.literal()
     expect offered.all(it => it.slips <= max_slips and 2 * it.slips <= at + 1)
-    for wanted in plain.suggestions(99) {
+    for wanted in uncorrected.suggestions(99) {
       expect offered.any(it => it.word == wanted.word and it.score >= wanted.score)
     }
 
@@ -44,7 +44,7 @@ test "correcting only adds, keeps to its limits and is undone exactly" (
       expect offered.count(it => it.slips == slips and not it.is_completion) <= beam_width
     }
 
-    plain.undo()
+    uncorrected.undo()
     decoder.undo()
     expect decoder.suggestions(99) == before
   }

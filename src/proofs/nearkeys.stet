@@ -33,7 +33,8 @@ proof fn survivors_are_best(decoder: Decoder, count: Size, matches: [Match]) {
   }
 }
 
-// Each word that `uncorrected` offers survives the other decoder's margin.
+// Each word that `uncorrected` offers survives the other decoder's margin. The lemma's name is
+// older than those terms, and stays because it's public.
 pub proof fn plain_words_are_spared(
   decoder: Decoder,
   uncorrected: Decoder,
