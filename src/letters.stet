@@ -9,9 +9,8 @@ const modifier_apostrophe = '\u{2bc}'
 // Whether a label has more than digits, punctuation and symbols. A vowel sign or an accent counts,
 // unless it's only written on a symbol, as in ❤️.
 pub fn has_letter(label: Str) -> Bool {
-  chars = label.char_list()
-  chars.any(char => unicode.is_letter(char) and char != modifier_apostrophe)
-    or (chars.first() is some(first) and is_mark(first))
+  label.chars.any(char => unicode.is_letter(char) and char != modifier_apostrophe)
+    or (label.chars.first() is some(first) and is_mark(first))
 }
 
 // Returns the letters that a label lists, each as one character.
